@@ -1,0 +1,27 @@
+# Notes
+
+## Open questions
+SPEC.md doesn't settle these. Each says what the program does until the owner decides.
+
+- **Is a shot's out point part of the shot?** No, as in an edit decision list. Animators often
+  give the last frame instead, so `--inclusive` reads and prints that.
+- **How many spare frames?** 8 at each end, counted at the shot's own rate, unless `--handles`
+  gives another number.
+- **Does a change of rate keep the time or the frames?** The time that has passed since
+  00:00:00:00, which is frame 0 at every rate. So 01:00:00:00 at 23.976 is 3.6 seconds past
+  01:00:00:00 at 24. Playing the same frames faster or slower isn't modeled.
+- **What's the label of a frame outside the day?** The label wraps at midnight, and the day is
+  written after it, as in `00:00:01:00+1d` or `23:59:59:16-1d`. Nothing is cut off at frame 0.
+- **Which film?** 35 mm with 16 frames to the foot, unless `--film 16mm` asks for 40. Formats
+  whose foot isn't a whole number of frames, such as 3-perf, aren't offered.
+
+## Rules that must always hold
+1. Every frame of a day has exactly one label, every label names exactly one frame, and a later
+   frame has a later label.
+2. A label that drop-frame skips is never accepted and never printed, and no other label is skipped.
+3. Drop-frame timecode keeps up with the clock all day.
+4. Nothing drifts. Rates, sums and conversions are exact, and a moment that lands between two
+   frames is shown as that, and not rounded to one of them.
+5. Converting a shot to another rate loses none of it, and adds less than a frame at each end.
+6. A shot always gets all of its spare frames, at both ends.
+7. A timecode, a frame number or a film length that's printed reads back as the same frame.
