@@ -1,0 +1,3 @@
+# timecode
+
+Converts among timecodes, frame numbers and feet-and-frames counts.

@@ -1,0 +1,106 @@
+// Frame rates, kept as exact ratios.
+
+// Video and sound files store a rate's two terms in 32 bits each.
+pub type Term = Int where 1 <= it <= 0xffff_ffff
+
+// `numerator` frames take `denominator` seconds. The ratio is in lowest terms, so equal rates are
+// ==. Drop-frame changes how the frames are labeled, and not how fast they run.
+pub data Rate { numerator: Term, denominator: Term = 1, is_drop_frame: Bool = false }
+  where not is_drop_frame or has_drop_frame_form(numerator, denominator)
+
+// A rate as someone wrote it. A bare "29.97" doesn't say whether it's drop-frame, as "29.97df" and
+// "29.97ndf" do, and so leaves that to the timecode that it comes with.
+pub data WrittenRate { rate: Rate, states_numbering: Bool }
+
+pub table RateError | message: Str {
+  malformed         | "a rate is a number such as 24 or 29.97df, or a ratio such as 24000/1001"
+  unknown_decimal   | "that decimal may be rounded, so write the rate as a ratio, such as 24000/1001"
+  out_of_range      | "a rate's numbers have to be from 1 to 4294967295"
+  no_drop_frame     | "drop-frame timecode only exists at 29.97, 59.94 and 119.88"
+}
+
+// The rates that people write as decimals, most of them rounded. The first for a ratio is printed.
+const decimal_names: List<(Text, Rate)> = [
+  ("11.988", Rate { numerator: 12000, denominator: 1001 }),
+  ("12.5", Rate { numerator: 25, denominator: 2 }),
+  ("14.985", Rate { numerator: 15000, denominator: 1001 }),
+  ("23.976", Rate { numerator: 24000, denominator: 1001 }),
+  ("23.98", Rate { numerator: 24000, denominator: 1001 }),
+  ("29.97", Rate { numerator: 30000, denominator: 1001 }),
+  ("47.952", Rate { numerator: 48000, denominator: 1001 }),
+  ("47.95", Rate { numerator: 48000, denominator: 1001 }),
+  ("59.94", Rate { numerator: 60000, denominator: 1001 }),
+  ("119.88", Rate { numerator: 120000, denominator: 1001 }),
+]
+
+fn has_drop_frame_form(numerator: Int, denominator: Int) -> Bool {
+  denominator == 1001 and numerator is 30000 | 60000 | 120000
+}
+
+pub fn Rate.with_drop_frame(self) -> Rate {
+  if not has_drop_frame_form(@numerator, @denominator) { fail RateError.no_drop_frame }
+  Rate { ..self, is_drop_frame: true }
+}
+
+pub fn Rate.has_speed_of(self, other: Rate) -> Bool {
+  @numerator == other.numerator and @denominator == other.denominator
+}
+
+pub Rate is Shown {
+  fn text(self) -> Text {
+    speed = if decimal_names.first_where(((_, rate)) => @has_speed_of(rate)) is some((name, _)) {
+      name
+    } else if @denominator == 1 {
+      "{@numerator}"
+    } else {
+      "{@numerator}/{@denominator}"
+    }
+
+    if not has_drop_frame_form(@numerator, @denominator) { return speed }
+    if @is_drop_frame { "{speed}df" } else { "{speed}ndf" }
+  }
+}
+
+// Reads a rate such as 24, 23.976, 24000/1001, 29.97df or 29.97ndf.
+pub fn parse(text: Str) -> WrittenRate {
+  lower = text.lower_ascii()
+  if lower.strip_suffix("ndf") is some(speed) {
+    WrittenRate { rate: parse_speed(speed), states_numbering: true }
+  } else if lower.strip_suffix("df") is some(speed) {
+    WrittenRate { rate: parse_speed(speed).with_drop_frame(), states_numbering: true }
+  } else {
+    WrittenRate { rate: parse_speed(lower), states_numbering: false }
+  }
+}
+
+fn parse_speed(text: Str) -> Rate {
+  if text.cut('.') is (whole, some(fraction)) { return parse_decimal(whole, fraction) }
+
+  (above, below) = text.cut('/')
+  numerator = parse_term(above)
+  denominator = parse_term(below else "1")
+  common = numerator.gcd(denominator)
+  Rate { numerator: numerator / common, denominator: denominator / common }
+}
+
+// A decimal is never taken at face value, since 23.976 isn't 23976/1000.
+fn parse_decimal(whole: Str, fraction: Str) -> Rate {
+  if not is_digits(whole) or not is_digits(fraction) { fail RateError.malformed }
+
+  last_digit = fraction.bytes.find_last_where(digit => digit != '0')
+    else return Rate { numerator: parse_term(whole) }
+  trimmed = "{whole}.{fraction[..last_digit + 1]}"
+  (_, rate) =
+    decimal_names.first_where(((name, _)) => name == trimmed) else fail RateError.unknown_decimal
+  rate
+}
+
+fn parse_term(text: Str) -> Term {
+  if not is_digits(text) { fail RateError.malformed }
+  number = text.parse_digits(10) else fail RateError.out_of_range
+  Term.of(number) else fail RateError.out_of_range
+}
+
+fn is_digits(text: Str) -> Bool {
+  not text.is_empty() and text.bytes.all(byte => byte.is_digit())
+}
