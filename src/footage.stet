@@ -1,0 +1,43 @@
+// Film lengths in feet and frames.
+import ./frames { Frame }
+
+pub table Gauge | title: Str | frames_per_foot: Int {
+  mm35          | "35mm"     | 16
+  mm16          | "16mm"     | 40
+}
+
+// The sign applies to the whole length, so -1+08 is a foot and a half of 35 mm film before 0+00.
+pub data Footage { is_negative: Bool = false, feet: Int, frames: Int } where feet >= 0, frames >= 0
+
+pub Footage is Shown {
+  fn text(self) -> Text {
+    sign = if @is_negative { "-" } else { "" }
+    "{sign}{@feet}+{@frames.zero_pad(2)}"
+  }
+}
+
+pub data PastEndOfFoot { gauge: Gauge }
+
+pub PastEndOfFoot is Shown {
+  fn text(self) -> Text {
+    "on {@gauge.title} film a foot's frames run from 0 to {@gauge.frames_per_foot - 1}"
+  }
+}
+
+pub fn footage_of(frame: Frame, gauge: Gauge) -> Footage {
+  claim frame_of(result, gauge) == frame
+
+  Footage {
+    is_negative: frame < 0,
+    feet: frame.abs() / gauge.frames_per_foot,
+    frames: frame.abs() % gauge.frames_per_foot,
+  }
+}
+
+pub fn frame_of(footage: Footage, gauge: Gauge) -> Frame {
+  claim if footage.frames >= gauge.frames_per_foot { fails }
+
+  if footage.frames >= gauge.frames_per_foot { fail PastEndOfFoot { gauge } }
+  count = i128(footage.feet) * gauge.frames_per_foot + footage.frames
+  frames.checked(if footage.is_negative { -count } else { count })
+}
