@@ -101,6 +101,6 @@ fn parse_term(text: Str) -> Term {
   Term.of(number) else fail RateError.out_of_range
 }
 
-fn is_digits(text: Str) -> Bool {
+pub fn is_digits(text: Str) -> Bool {
   not text.is_empty() and text.bytes.all(byte => byte.is_digit())
 }

@@ -1,0 +1,109 @@
+// The ways that people write a frame: 01:02:03;04, 1001 or 90+08, each with a rate after an @.
+import ./footage { Footage, Gauge }
+import ./frames { Frame, TooManyFrames }
+import ./labels { Hour, Label, Sixtieth }
+import ./rates { Rate, WrittenRate }
+
+// A frame at a rate. It stands for a moment or a length, which is the moment that long after
+// frame 0.
+pub data Value { frame: Frame, rate: Rate }
+
+// What the command line says about every value. `rate` is for those that have none of their own.
+pub data Defaults { rate: WrittenRate? = none, gauge: Gauge = :mm35 }
+
+pub table ValueError | message: Str {
+  malformed          | "expected a timecode (01:02:03:04), a frame number (1001) or feet and frames (90+08)"
+  no_rate            | "it has no frame rate, so add one such as @24, or give --rate"
+  bad_hours          | "hours run from 0 to 23, and the next day is written as in 00:00:00:00+1d"
+  bad_minutes        | "minutes run from 0 to 59"
+  bad_seconds        | "seconds run from 0 to 59"
+  not_drop_frame     | "a semicolon marks drop-frame timecode, but the rate is non-drop"
+}
+
+pub fn parse(text: Str, defaults: Defaults) -> Value {
+  (body, own_rate) = text.cut('@')
+  written = if own_rate is some(name) {
+    rates.parse(name)
+  } else {
+    defaults.rate else fail ValueError.no_rate
+  }
+
+  if is_timecode(body) {
+    rate = timecode_rate(body, written)
+    Value { frame: parse_timecode(body, rate), rate }
+  } else if body.has('+') {
+    Value { frame: footage.frame_of(parse_footage(body), defaults.gauge), rate: written.rate }
+  } else {
+    Value { frame: frames.checked(parse_signed(body)), rate: written.rate }
+  }
+}
+
+const separators = ascii_set(":;")
+
+pub fn is_timecode(text: Str) -> Bool { text.find_in(separators) is not none }
+
+// A semicolon makes a timecode drop-frame. Colons don't make it non-drop if its rate says df, since
+// a semicolon has to be quoted in a shell.
+fn timecode_rate(text: Str, written: WrittenRate) -> Rate {
+  if not text.has(';') or written.rate.is_drop_frame { return written.rate }
+  if written.states_numbering { fail ValueError.not_drop_frame }
+  written.rate.with_drop_frame()
+}
+
+// The frame's label, and after it the day unless that's the first, as in 00:00:01:00+1d.
+pub fn timecode_text(frame: Frame, rate: Rate) -> Text {
+  day = frame.floor_div(labels.frames_in_day(rate))
+  label = labels.label_of(frame.floor_mod(labels.frames_in_day(rate)), rate)
+
+  clock = "{label.hours.zero_pad(2)}:{label.minutes.zero_pad(2)}:{label.seconds.zero_pad(2)}"
+  separator = if rate.is_drop_frame { ";" } else { ":" }
+  frame_digits = max("{labels.per_second(rate) - 1}".size, 2)
+  day_suffix = if day > 0 { "+{day}d" } else if day < 0 { "{day}d" } else { "" }
+  "{clock}{separator}{label.frames.zero_pad(frame_digits)}{day_suffix}"
+}
+
+const signs = ascii_set("+-")
+
+fn parse_timecode(text: Str, rate: Rate) -> Frame {
+  day_at = text.find_in(signs) else text.size
+  label = parse_label(text[..day_at])
+  day = parse_day(text[day_at..])
+  frames.checked(i128(day) * labels.frames_in_day(rate) + labels.frame_of(label, rate))
+}
+
+fn parse_label(text: Str) -> Label {
+  fields = text.split_in(separators).map(field => parse_count(field))
+  [hours, minutes, seconds, frame] = fields else fail ValueError.malformed
+  Label {
+    hours: Hour.of(hours) else fail ValueError.bad_hours,
+    minutes: Sixtieth.of(minutes) else fail ValueError.bad_minutes,
+    seconds: Sixtieth.of(seconds) else fail ValueError.bad_seconds,
+    frames: Size.of(frame) else fail TooManyFrames {},
+  }
+}
+
+fn parse_day(suffix: Str) -> Int {
+  if suffix.is_empty() { return 0 }
+  number = suffix.strip_suffix("d") else fail ValueError.malformed
+  if number.strip_prefix("+") is some(digits) { parse_count(digits) } else { parse_signed(number) }
+}
+
+fn parse_footage(text: Str) -> Footage {
+  (feet, some(frame)) = text.trim_prefix("-").cut('+') else fail ValueError.malformed
+  Footage {
+    is_negative: text.starts_with("-"),
+    feet: parse_count(feet),
+    frames: parse_count(frame),
+  }
+}
+
+fn parse_signed(text: Str) -> Int {
+  if text.strip_prefix("-") is some(digits) { -parse_count(digits) } else { parse_count(text) }
+}
+
+fn parse_count(text: Str) -> Int {
+  claim if succeeds { result >= 0 }
+
+  if not rates.is_digits(text) { fail ValueError.malformed }
+  text.parse_digits(10) else fail TooManyFrames {}
+}

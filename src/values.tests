@@ -1,0 +1,90 @@
+import ./footage { PastEndOfFoot }
+import ./labels { LabelError }
+import ./rates { RateError, Term }
+
+fn read(text: Str) -> Text {
+  value = parse(text, Defaults {})
+  "{value.frame} at {value.rate}"
+}
+
+test read {
+  "01:02:03;04@29.97"   => "111582 at 29.97df"
+  "01:02:03:04@29.97df" => "111582 at 29.97df"
+  "1;02;03;04@29.97"    => "111582 at 29.97df"
+  "01:02:03:04@29.97"   => "111694 at 29.97ndf"
+  "00:01:00:00@29.97"   => "1800 at 29.97ndf"
+  "00:00:01:00+1d@24"   => "2073624 at 24"
+  "23:59:59:23-1d@24"   => "-1 at 24"
+  "1001@24"             => "1001 at 24"
+  "-12@25"              => "-12 at 25"
+  "90+08@24"            => "1448 at 24"
+  "-0+01@24"            => "-1 at 24"
+}
+
+fn timecode(text: Str) -> Text {
+  value = parse(text, Defaults {})
+  timecode_text(value.frame, value.rate)
+}
+
+test timecode {
+  "1799@29.97df"    => "00:00:59;29"
+  "1800@29.97df"    => "00:01:00;02"
+  "2589408@29.97df" => "00:00:00;00+1d"
+  "-1@29.97df"      => "23:59:59;29-1d"
+  "5@1"             => "00:00:05:00"
+  "5@100"           => "00:00:00:05"
+  "5@120"           => "00:00:00:005"
+  "48001@48000"     => "00:00:01:00001"
+}
+
+test "a value's own rate comes before the default" {
+  defaults = Defaults { rate: rates.parse("25"), gauge: :mm16 }
+  expect parse("1+20", defaults) == Value { frame: 60, rate: Rate { numerator: 25 } }
+  expect parse("7@24", defaults) == Value { frame: 7, rate: Rate { numerator: 24 } }
+}
+
+test "a skipped label is refused however it's written" {
+  expect read(
+    each("00:01:00;00@29.97", "00:01:00:01@29.97df", "00:01:00;03+1d@59.94")
+  ) fails LabelError.skipped(_)
+}
+
+test "each other mistake is refused with its reason" {
+  expect read("1001") fails ValueError.no_rate
+  expect read("24:00:00:00@24") fails ValueError.bad_hours
+  expect read("00:60:00:00@24") fails ValueError.bad_minutes
+  expect read("00:00:60:00@24") fails ValueError.bad_seconds
+  expect read("00:00:00:24@24") fails LabelError.past_last_frame(_)
+  expect read("00:00:00;00@29.97ndf") fails ValueError.not_drop_frame
+  expect read("00:00:00;00@24") fails RateError.no_drop_frame
+  expect read("1+16@24") fails PastEndOfFoot { .. }
+  expect read(each("1000000000000000001@24", "99999999999999999999@24")) fails TooManyFrames {}
+  expect read("00:00:00:00+9223372036854775807d@24") fails TooManyFrames {}
+}
+
+test "what's in none of the notations is refused" {
+  body = each("", "x", "1.5", "+5", "5+", "--5", "1+2+3", "1+-2", "1:2:3", "1:2:3:4:5", "1::3:4")
+  expect read("{body}@24") fails ValueError.malformed
+  expect read(
+    each("-0:0:1:0@24", "0:0:1:0+1@24", "0:0:1:0+-1d@24", "0:0:1:0+d@24")
+  ) fails ValueError.malformed
+}
+
+fn expect_to_read_back(frame: Frame, rate: Rate, gauge: Gauge) {
+  for text in [timecode_text(frame, rate), "{frame}", "{footage.footage_of(frame, gauge)}"] {
+    expect parse("{text}@{rate}", Defaults { gauge }) == Value { frame, rate }
+  }
+}
+
+test "whatever is printed reads back, at any rate" (
+  frame: Frame,
+  numerator: Term,
+  denominator: Term,
+  gauge: Gauge,
+) {
+  expect_to_read_back(frame, rates.parse("{numerator}/{denominator}").rate, gauge)
+}
+
+test "whatever is printed reads back, in drop-frame" (frame: Frame, gauge: Gauge) {
+  expect_to_read_back(frame, rates.parse(each("29.97df", "59.94df", "119.88df")).rate, gauge)
+}
