@@ -1,10 +1,13 @@
 // Film lengths in feet and frames.
+import cli
 import ./frames { Frame }
 
 pub table Gauge | title: Str | frames_per_foot: Int {
   mm35          | "35mm"     | 16
   mm16          | "16mm"     | 40
 }
+
+pub Gauge is cli.Cli { mm35 as "35mm", mm16 as "16mm" }
 
 // The sign applies to the whole length, so -1+08 is a foot and a half of 35 mm film before 0+00.
 pub data Footage { is_negative: Bool = false, feet: Int, frames: Int } where feet >= 0, frames >= 0

@@ -19,6 +19,10 @@ pub table RateError | message: Str {
   no_drop_frame     | "drop-frame timecode only exists at 29.97, 59.94 and 119.88"
 }
 
+pub RateError is Shown {
+  fn text(self) -> Text { @message }
+}
+
 // The rates that people write as decimals, most of them rounded. The first for a ratio is printed.
 const decimal_names: List<(Text, Rate)> = [
   ("11.988", Rate { numerator: 12000, denominator: 1001 }),

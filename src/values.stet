@@ -20,6 +20,10 @@ pub table ValueError | message: Str {
   not_drop_frame     | "a semicolon marks drop-frame timecode, but the rate is non-drop"
 }
 
+pub ValueError is Shown {
+  fn text(self) -> Text { @message }
+}
+
 pub fn parse(text: Str, defaults: Defaults) -> Value {
   (body, own_rate) = text.cut('@')
   written = if own_rate is some(name) {

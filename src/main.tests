@@ -1,0 +1,44 @@
+// These tests run the real main on a simulated machine.
+import server/scenarios { CommandResult, run_command }
+
+fn with_tool(scene: fn()) { scenarios.run(main, autostart: false, scene) }
+
+fn prints(lines: Str) -> CommandResult { CommandResult { stdout: "{lines}\n" } }
+
+fn refuses(exit_code: u8, message: Str) -> CommandResult {
+  CommandResult { exit_code, stderr: "timecode: {message}\n" }
+}
+
+test "convert shows each value in every notation" with scenarios {
+  with_tool(() => {
+    expect run_command("convert '01:02:03;04@29.97' -1+08 --rate 24 --film 16mm") == prints("""
+             rate     timecode      frame     16mm
+      value  29.97df  01:02:03;04  111582  2789+22
+
+             rate  timecode        frame   16mm
+      value  24    23:59:58:00-1d    -48  -1+08
+      """)
+  })
+}
+
+test "a bad value exits with 1, and nothing else is printed" with scenarios {
+  with_tool(() => {
+    expect run_command("convert 0 '00:01:00;00' -r 29.97")
+      == refuses(1, "00:01:00;00: drop-frame skips that label, and starts that minute at frame 02")
+    expect run_command("convert 00:00:00:25@25")
+      == refuses(1, "00:00:00:25@25: at 25 a second's frames run from 0 to 24")
+    expect run_command("convert 1+16@24")
+      == refuses(1, "1+16@24: on 35mm film a foot's frames run from 0 to 15")
+    expect run_command("convert 1001")
+      == refuses(1, "1001: it has no frame rate, so add one such as @24, or give --rate")
+  })
+}
+
+test "a bad command line exits with 2" with scenarios {
+  with_tool(() => {
+    expect run_command("convert 1 --rate 30df")
+      == refuses(2, "--rate 30df: drop-frame timecode only exists at 29.97, 59.94 and 119.88")
+    expect run_command("convert 1@24 --film 70mm")
+      == refuses(2, "--film has to be one of 35mm, 16mm (see --help)")
+  })
+}
