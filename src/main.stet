@@ -3,7 +3,7 @@ import cli
 import io
 import system
 import ./footage { Gauge }
-import ./rates { WrittenRate }
+import ./rates { Rate, WrittenRate }
 import ./report
 import ./values { Defaults, Value }
 
@@ -14,6 +14,7 @@ import ./values { Defaults, Value }
 // A RATE is written as 24, 23.976, 29.97df, 29.97ndf or 24000/1001.
 data Options {
   rate: Text?,          // the rate of values that have none of their own
+  to: Text?,            // also convert to this rate
   film: Gauge = :mm35,  // the film that feet are counted on
   command: Command,
 }
@@ -24,7 +25,7 @@ type Command =
 type Values = List<Text> where it.size > 0
 
 Options is cli.Cli {
-  rate as "-r --rate RATE", film as "--film", command as "COMMAND"
+  rate as "-r --rate RATE", to as "-t --to RATE", film as "--film GAUGE", command as "COMMAND"
 }
 
 // The ways that a run can fail, each with its message.
@@ -43,15 +44,22 @@ fn print(text: Str) {
   io.with_stdout(add => add(text)) catch e { fail Failure.lost_output("output was lost: {e}") }
 }
 
-fn convert(texts: [Text], defaults: Defaults) {
-  tables = texts.map(text => report.conversion(read_value(text, defaults), defaults.gauge))
+fn convert(texts: [Text], defaults: Defaults, target: Rate?) {
+  tables = texts.map(text => {
+    value = read_value(text, defaults)
+    report.conversion(value, target, defaults.gauge) catch e {
+      fail Failure.bad_value("{text}: {e}")
+    }
+  })
+
   print(tables.join("\n"))
 }
 
 fn run(options: Options) {
   defaults = Defaults { rate: read_rate("--rate", options.rate), gauge: options.film }
+  target = read_rate("--to", options.to)?.rate
   match options.command {
-    :convert(texts) => convert(texts, defaults)
+    :convert(texts) => convert(texts, defaults, target)
   }
 }
 

@@ -12,11 +12,32 @@ fn refuses(exit_code: u8, message: Str) -> CommandResult {
 test "convert shows each value in every notation" with scenarios {
   with_tool(() => {
     expect run_command("convert '01:02:03;04@29.97' -1+08 --rate 24 --film 16mm") == prints("""
-             rate     timecode      frame     16mm
-      value  29.97df  01:02:03;04  111582  2789+22
+             rate     timecode      frame     16mm   seconds
+      value  29.97df  01:02:03;04  111582  2789+22  3723.119
 
-             rate  timecode        frame   16mm
-      value  24    23:59:58:00-1d    -48  -1+08
+             rate  timecode        frame   16mm  seconds
+      value  24    23:59:58:00-1d    -48  -1+08   -2.000
+      """)
+  })
+}
+
+test "--to shows the frame that a value lands on, or the two that it lands between" with scenarios {
+  with_tool(() => {
+    expect run_command("convert 90+00@24 01:00:00:00@23.976 --to 25") == prints("""
+              rate  timecode     frame   35mm  seconds
+      value   24    00:01:00:00   1440  90+00   60.000
+      equals  25    00:01:00:00   1500  93+12   60.000
+
+              rate    timecode     frame     35mm   seconds
+      value   23.976  01:00:00:00  86400  5400+00  3603.600
+      equals  25      01:00:03:15  90090  5630+10  3603.600
+      """)
+    expect run_command("convert 01:00:00:00@23.976 --to 24") == prints("""
+               rate    timecode     frame     35mm   seconds
+      value    23.976  01:00:00:00  86400  5400+00  3603.600
+      between  24      01:00:03:14  86486  5405+06  3603.583
+      and      24      01:00:03:15  86487  5405+07  3603.625
+      At 24 it lands 2/5 of the way from frame 86486 to 86487.
       """)
   })
 }
@@ -31,6 +52,10 @@ test "a bad value exits with 1, and nothing else is printed" with scenarios {
       == refuses(1, "1+16@24: on 35mm film a foot's frames run from 0 to 15")
     expect run_command("convert 1001")
       == refuses(1, "1001: it has no frame rate, so add one such as @24, or give --rate")
+    expect run_command("convert 1000000000000000000@24 --to 25") == refuses(
+      1,
+      "1000000000000000000@24: that's more than 10^18 frames, which is too many to count",
+    )
   })
 }
 

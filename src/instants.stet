@@ -1,0 +1,69 @@
+// Exact times, and where they land among a rate's frames.
+import big { Integer }
+import ./frames { Frame, TooManyFrames }
+import ./rates { Rate }
+
+// `ticks / ticks_per_second` seconds after frame 0.
+pub type Instant { pub readonly ticks: Integer, pub readonly ticks_per_second: Integer }
+  claim @ticks_per_second.value() > 0
+
+// The point `part / whole` of the way from the start of `frame` to the start of the next one.
+pub type Landing {
+  pub readonly frame: Frame,
+  pub readonly part: Integer,
+  pub readonly whole: Integer,
+}
+  claim 0 <= @part.value() < @whole.value()
+
+// The time at which a frame starts.
+pub fn Instant.of(frame: Frame, rate: Rate) -> Instant {
+  claim result.ticks.value() == frame * rate.denominator
+  claim result.ticks_per_second.value() == rate.numerator
+
+  Instant {
+    ticks: Integer.from_int(frame).mul_int(rate.denominator),
+    ticks_per_second: Integer.from_int(rate.numerator),
+  }
+}
+
+pub fn Instant.land(self, rate: Rate) -> Landing {
+  // frame + part / whole is exactly the time in seconds, times the rate.
+  claim if succeeds {
+    (result.frame * result.whole.value() + result.part.value()) * @ticks_per_second.value()
+        * rate.denominator
+      == @ticks.value() * rate.numerator * result.whole.value()
+  }
+
+  whole = @ticks_per_second.mul_int(rate.denominator)
+  division = divide(@ticks.mul_int(rate.numerator), whole)
+  frame = division.quotient.to_int() else fail TooManyFrames {}
+  Landing { frame: frames.checked(frame), part: division.remainder, whole }
+}
+
+pub fn Landing.is_exact(self) -> Bool { @part.is_zero() }
+
+// The first frame that starts at this point or after it.
+pub fn Landing.rounded_up(self) -> Frame {
+  if @is_exact() { @frame } else { frames.checked(@frame + 1) }
+}
+
+// How far it is from the start of `frame`, in frames, as in "2/5".
+pub fn Landing.past_text(self) -> Text { fraction_text(@part, @whole) }
+
+fn fraction_text(part: Integer, whole: Integer) -> Text {
+  common = part.magnitude.gcd(whole.magnitude).to_integer()
+  "{divide(part, common).quotient}/{divide(whole, common).quotient}"
+}
+
+// The time in seconds, to the nearest millisecond. A half rounds away from 0.
+pub fn Instant.seconds_text(self) -> Text {
+  milliseconds = @ticks.mul_int(1000).div_rounded(@ticks_per_second, :half_up)
+    else panic("a second has at least one tick")
+  digits = "{milliseconds.abs()}".pad_start(4, '0')
+  sign = if milliseconds.negative { "-" } else { "" }
+  "{sign}{digits[..digits.size - 3]}.{digits[digits.size - 3..]}"
+}
+
+fn divide(dividend: Integer, divisor: Integer) -> big.Division {
+  dividend.div_rem_floor(divisor) else panic("every divisor here is positive")
+}

@@ -1,0 +1,39 @@
+import ./rates { Term }
+
+fn instant(frame: Frame, rate: Str) -> Instant { Instant.of(frame, rates.parse(rate).rate) }
+
+fn landed(frame: Frame, from: Str, to: Str) -> Text {
+  landing = instant(frame, from).land(rates.parse(to).rate)
+  if landing.is_exact() { "{landing.frame}" } else { "{landing.frame} + {landing.past_text()}" }
+}
+
+test landed {
+  24, "24", "25"              => "25"
+  1, "24", "25"               => "1 + 1/24"
+  -1, "24", "25"              => "-2 + 23/24"
+  4, "23.976", "29.97"        => "5"
+  86_400, "23.976", "24"      => "86486 + 2/5"
+  1, "29.97df", "48000"       => "1601 + 3/5"
+  1800, "29.97df", "29.97ndf" => "1800"
+}
+
+fn seconds(frame: Frame, rate: Str) -> Text { instant(frame, rate).seconds_text() }
+
+test seconds {
+  0, "24"            => "0.000"
+  1, "24"            => "0.042"
+  -1, "24"           => "-0.042"
+  1, "2000"          => "0.001"
+  -1, "2000"         => "-0.001"
+  -1, "48000"        => "0.000"
+  107_892, "29.97df" => "3599.996"
+}
+
+test "a frame that can't be counted at the new rate is refused" {
+  expect landed(frames.max_frame, "24", each("25", "48000")) fails TooManyFrames {}
+}
+
+test "a frame lands on itself at its own rate" (frame: Frame, numerator: Term, denominator: Term) {
+  rate = "{numerator}/{denominator}"
+  expect landed(frame, rate, rate) == "{frame}"
+}
