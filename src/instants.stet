@@ -26,6 +26,26 @@ pub fn Instant.of(frame: Frame, rate: Rate) -> Instant {
   }
 }
 
+// Moves this many frames later, or earlier if the count is negative.
+pub fn Instant.advance(edit self, count: Frame, rate: Rate) {
+  // This is a/b + c/d == (a*d + c*b) / (b*d), with the divisions multiplied out.
+  claim {
+    (a, b) = (old @ticks.value(), old @ticks_per_second.value())
+    (c, d) = (count * rate.denominator, rate.numerator)
+    @ticks.value() * b * d == (a * d + c * b) * @ticks_per_second.value()
+  }
+
+  // The ticks are only made finer if they have to be, so that a long sum's numbers stay small.
+  division = divide(@ticks_per_second, Integer.from_int(rate.numerator))
+  if division.remainder.is_zero() {
+    @ticks = @ticks.add(division.quotient.mul_int(count).mul_int(rate.denominator))
+  } else {
+    added = @ticks_per_second.mul_int(count).mul_int(rate.denominator)
+    @ticks = @ticks.mul_int(rate.numerator).add(added)
+    @ticks_per_second = @ticks_per_second.mul_int(rate.numerator)
+  }
+}
+
 pub fn Instant.land(self, rate: Rate) -> Landing {
   // frame + part / whole is exactly the time in seconds, times the rate.
   claim if succeeds {

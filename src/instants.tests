@@ -37,3 +37,27 @@ test "a frame lands on itself at its own rate" (frame: Frame, numerator: Term, d
   rate = "{numerator}/{denominator}"
   expect landed(frame, rate, rate) == "{frame}"
 }
+
+table Speed | written: Str | ticks_per_frame: Int {  // There are 1,200,000 ticks to a second.
+  film      | "24"         | 50_000
+  pal       | "25"         | 48_000
+  slow_film | "23.976"     | 50_050
+  ntsc      | "29.97df"    | 40_040
+  sound     | "48000"      | 25
+}
+
+test "a sum agrees with a count of ticks that every rate divides" (
+  terms: List<(i32, Speed)>,
+  to: Speed,
+) {
+  var total = instant(0, "24"), ticks = 0
+  for (count, speed) in terms {
+    total.advance(count, rates.parse(speed.written).rate)
+    ticks += Int(count) * speed.ticks_per_frame
+  }
+
+  landing = total.land(rates.parse(to.written).rate)
+  expect landing.frame == ticks.floor_div(to.ticks_per_frame)
+  expect landing.part.mul_int(to.ticks_per_frame)
+    == landing.whole.mul_int(ticks.floor_mod(to.ticks_per_frame))
+}

@@ -4,7 +4,7 @@ import io
 import system
 import ./footage { Gauge }
 import ./rates { Rate, WrittenRate }
-import ./report
+import ./report { Operation }
 import ./values { Defaults, Value }
 
 // Converts among timecodes, frame numbers and feet and frames.
@@ -20,7 +20,9 @@ data Options {
 }
 
 type Command =
-  | convert(value: Values)  // show each value in every notation
+  | convert(value: Values)                // show each value in every notation
+  | add(first: Text, other: Values)       // add values up
+  | subtract(first: Text, other: Values)  // take the others from the first
 
 type Values = List<Text> where it.size > 0
 
@@ -55,11 +57,23 @@ fn convert(texts: [Text], defaults: Defaults, target: Rate?) {
   print(tables.join("\n"))
 }
 
+fn sum(first: Str, operation: Operation, others: [Text], defaults: Defaults, target: Rate?) {
+  start = read_value(first, defaults)
+  terms = others.map(text => read_value(text, defaults))
+  sheet = report.sum(start, operation, terms, target, defaults.gauge) catch e {
+    fail Failure.bad_value("the total: {e}")
+  }
+
+  print(sheet)
+}
+
 fn run(options: Options) {
   defaults = Defaults { rate: read_rate("--rate", options.rate), gauge: options.film }
   target = read_rate("--to", options.to)?.rate
   match options.command {
     :convert(texts) => convert(texts, defaults, target)
+    :add(first, others) => sum(first, :add, others, defaults, target)
+    :subtract(first, others) => sum(first, :subtract, others, defaults, target)
   }
 }
 

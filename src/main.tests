@@ -42,6 +42,43 @@ test "--to shows the frame that a value lands on, or the two that it lands betwe
   })
 }
 
+test "add counts frames, and so steps over skipped labels" with scenarios {
+  with_tool(() => {
+    expect run_command("add '00:00:59;29' 1 -r 29.97") == prints("""
+              rate      timecode     frame    35mm  seconds
+              29.97df   00:00:59;29   1799  112+07   60.027
+      +       29.97ndf  00:00:00:01      1    0+01    0.033
+      equals  29.97df   00:01:00;02   1800  112+08   60.060
+      """)
+  })
+}
+
+test "a total of mixed rates isn't rounded before it's converted" with scenarios {
+  with_tool(() => {
+    expect run_command("add 1+08@24 1@48 --to 48000") == prints("""
+               rate   timecode        frame     35mm  seconds
+               24     00:00:01:00        24     1+08    1.000
+      +        48     00:00:00:01         1     0+01    0.021
+      between  24     00:00:01:00        24     1+08    1.000
+      and      24     00:00:01:01        25     1+09    1.042
+      equals   48000  00:00:01:01000  49000  3062+08    1.021
+      At 24 it lands 1/2 of the way from frame 24 to 25.
+      """)
+  })
+}
+
+test "subtract can go back past midnight" with scenarios {
+  with_tool(() => {
+    expect run_command("subtract 00:00:01:00 1+08 12 -r 24") == prints("""
+              rate  timecode        frame   35mm  seconds
+              24    00:00:01:00        24   1+08    1.000
+      -       24    00:00:01:00        24   1+08    1.000
+      -       24    00:00:00:12        12   0+12    0.500
+      equals  24    23:59:59:12-1d    -12  -0+12   -0.500
+      """)
+  })
+}
+
 test "a bad value exits with 1, and nothing else is printed" with scenarios {
   with_tool(() => {
     expect run_command("convert 0 '00:01:00;00' -r 29.97")
@@ -52,6 +89,8 @@ test "a bad value exits with 1, and nothing else is printed" with scenarios {
       == refuses(1, "1+16@24: on 35mm film a foot's frames run from 0 to 15")
     expect run_command("convert 1001")
       == refuses(1, "1001: it has no frame rate, so add one such as @24, or give --rate")
+    expect run_command("add 1000000000000000000 1 -r 24")
+      == refuses(1, "the total: that's more than 10^18 frames, which is too many to count")
     expect run_command("convert 1000000000000000000@24 --to 25") == refuses(
       1,
       "1000000000000000000@24: that's more than 10^18 frames, which is too many to count",

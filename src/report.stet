@@ -16,6 +16,32 @@ pub fn conversion(value: Value, target: Rate?, gauge: Gauge) -> Text {
   sheet.text()
 }
 
+pub table Operation | symbol: Str | sign: Int {
+  add               | "+"         | 1
+  subtract          | "-"         | -1
+}
+
+// Adds or subtracts each of `others`. The total is shown at the first value's rate, and then at the
+// target rate if there is one. Both come from the exact total, so nothing is rounded twice.
+pub fn sum(
+  first: Value,
+  operation: Operation,
+  others: [Value],
+  target: Rate?,
+  gauge: Gauge,
+) -> Text {
+  var sheet = Sheet { gauge }, total = Instant.of(first.frame, first.rate)
+  sheet.add_value("", first)
+  for other in others {
+    sheet.add_value(operation.symbol, other)
+    total.advance(operation.sign * other.frame, other.rate)
+  }
+
+  sheet.add_landing("equals", total, first.rate)
+  if target is some(rate) { sheet.add_landing("equals", total, rate) }
+  sheet.text()
+}
+
 // A table with a row for each value, and notes below it.
 type Sheet { gauge: Gauge, rows: List<List<Text>> = [], notes: Text = "" }
 
