@@ -1,6 +1,6 @@
 // Exact times, and where they land among a rate's frames.
 import big { Integer }
-import ./frames { Frame, TooManyFrames }
+import ./frames { Frame, TooManyFrames, max_frame }
 import ./rates { Rate }
 
 // `ticks / ticks_per_second` seconds after frame 0.
@@ -47,17 +47,30 @@ pub fn Instant.advance(edit self, count: Frame, rate: Rate) {
 }
 
 pub fn Instant.land(self, rate: Rate) -> Landing {
-  // frame + part / whole is exactly the time in seconds, times the rate.
-  claim if succeeds {
-    (result.frame * result.whole.value() + result.part.value()) * @ticks_per_second.value()
-        * rate.denominator
-      == @ticks.value() * rate.numerator * result.whole.value()
+  // The time in seconds times the rate is `dividend / divisor`, and so is `frame + part / whole`.
+  claim {
+    dividend = @ticks.value() * rate.numerator
+    divisor = @ticks_per_second.value() * rate.denominator
+    if -max_frame * divisor <= dividend < (max_frame + 1) * divisor {
+      succeeds
+        and result.whole.value() == divisor
+        and result.frame * divisor + result.part.value() == dividend
+    } else {
+      fails
+    }
   }
 
   whole = @ticks_per_second.mul_int(rate.denominator)
   division = divide(@ticks.mul_int(rate.numerator), whole)
+  proof quotient_is_a_frame(division.quotient.value(), whole.value(), division.remainder.value())
   frame = division.quotient.to_int() else fail TooManyFrames {}
   Landing { frame: frames.checked(frame), part: division.remainder, whole }
+}
+
+proof fn quotient_is_a_frame(quotient: Int, divisor: Int, remainder: Int) {
+  require 0 <= remainder < divisor
+  claim (-max_frame <= quotient) == (-max_frame * divisor <= quotient * divisor + remainder)
+  claim (quotient <= max_frame) == (quotient * divisor + remainder < (max_frame + 1) * divisor)
 }
 
 pub fn Landing.is_exact(self) -> Bool { @part.is_zero() }

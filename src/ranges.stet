@@ -1,0 +1,87 @@
+// A run of frames, its spare frames, and the frames that cover it at another rate.
+import ./frames { Frame, max_frame }
+import ./instants { Instant, Landing }
+import ./rates { Rate }
+
+// The frames from `start` up to `end`, which isn't one of them.
+pub data Range { start: Frame, end: Frame, rate: Rate } where 1 <= end - start <= max_frame
+
+pub fn between(start: Frame, end: Frame, rate: Rate) -> Range {
+  require start < end
+  claim succeeds == (end - start <= max_frame)
+  claim if succeeds {
+    result.start == start and result.end == end and result.rate == rate
+  }
+
+  _ = frames.checked(end - start)
+  Range { start, end, rate }
+}
+
+pub fn Range.length(self) -> Frame { @end - @start }
+
+// The range with `spare` more frames at each end. It may begin before frame 0.
+pub fn Range.with_handles(self, spare: Size) -> Range {
+  claim if succeeds {
+    result.start == @start - spare and result.end == @end + spare and result.rate == @rate
+  }
+
+  claim if is_ordinary(self) and spare <= ordinary_frames { succeeds }
+
+  between(frames.checked(@start - spare), frames.checked(@end + spare), @rate)
+}
+
+// Where a range's two ends land at another rate, and the whole frames there that cover it.
+pub data Conversion { range: Range, head: Landing, tail: Landing }
+
+pub fn Range.convert(self, rate: Rate) -> Conversion {
+  claim if succeeds { result.range.rate == rate }
+
+  // None of the shot is lost.
+  claim if succeeds {
+    not is_earlier(@start, @rate, result.range.start, rate)
+      and not is_earlier(result.range.end, rate, @end, @rate)
+  }
+
+  // With one frame less at either end, some of it would be.
+  claim if succeeds {
+    is_earlier(@start, @rate, result.range.start + 1, rate)
+      and is_earlier(result.range.end - 1, rate, @end, @rate)
+  }
+
+  claim if is_ordinary(self) and is_ordinary_change(@rate, rate) { succeeds }
+
+  head = land(@start, @rate, rate)
+  tail = land(@end, @rate, rate)
+  Conversion { range: between(head.frame, tail.rounded_up(), rate), head, tail }
+}
+
+fn land(frame: Frame, from: Rate, to: Rate) -> Landing {
+  claim if succeeds { not is_earlier(frame, from, result.frame, to) }
+  claim if succeeds { is_earlier(frame, from, result.frame + 1, to) }
+  claim if succeeds {
+    result.is_exact() == not is_earlier(result.frame, to, frame, from)
+  }
+
+  claim if -ordinary_frames <= frame <= ordinary_frames and is_ordinary_change(from, to) {
+    succeeds and -max_frame / 4 <= result.frame <= max_frame / 4
+  }
+
+  Instant.of(frame, from).land(to)
+}
+
+// Whether frame `a` starts before frame `b` does, by the clock.
+pub spec fn is_earlier(a: Int, a_rate: Rate, b: Int, b_rate: Rate) -> Bool {
+  a * a_rate.denominator * b_rate.numerator < b * b_rate.denominator * a_rate.numerator
+}
+
+const ordinary_frames = 100_000_000_000
+
+// A range that's nowhere near too large to count, and so is never refused.
+pub spec fn is_ordinary(range: Range) -> Bool {
+  -ordinary_frames <= range.start and range.end <= ordinary_frames
+}
+
+// The new rate is at most a million times as fast.
+pub spec fn is_ordinary_change(from: Rate, to: Rate) -> Bool {
+  to.numerator * from.denominator <= 1_000_000 * from.numerator * to.denominator
+}

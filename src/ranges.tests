@@ -1,0 +1,31 @@
+import ./frames { TooManyFrames }
+
+fn range(start: Frame, end: Frame, rate: Str) -> Range {
+  between(start, end, rates.parse(rate).rate)
+}
+
+fn converted(start: Frame, end: Frame, from: Str, to: Str) -> (Int, Int) {
+  covering = range(start, end, from).convert(rates.parse(to).rate).range
+  (covering.start, covering.end)
+}
+
+test converted {
+  24, 48, "24", "25"                => (25, 50)
+  23, 25, "24", "25"                => (23, 27)
+  -1, 1, "24", "25"                 => (-2, 2)
+  1, 2, "48000", "24"               => (0, 1)
+  1999, 2001, "48000", "24"         => (0, 2)
+  1, 2, "29.97df", "48000"          => (1601, 3204)
+  1800, 1900, "29.97df", "29.97ndf" => (1800, 1900)
+}
+
+test "handles aren't cut off at frame 0" {
+  expect range(3, 10, "24").with_handles(8) == range(-5, 18, "24")
+  expect range(3, 10, "24").with_handles(0) == range(3, 10, "24")
+}
+
+test "a range that's too large to count is refused" {
+  expect range(-1, max_frame, "24") fails TooManyFrames {}
+  expect range(max_frame - 1, max_frame, "24").with_handles(1) fails TooManyFrames {}
+  expect converted(0, max_frame, "24", "25") fails TooManyFrames {}
+}
