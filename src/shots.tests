@@ -1,0 +1,33 @@
+fn read(line: [u8], out_point: OutPoint = :exclusive) -> Text {
+  shot = parse_line(line, Defaults { rate: rates.parse("29.97") }, out_point) else return "no shot"
+  "{shot.name} {shot.range.start}..{shot.range.end} at {shot.range.rate}"
+}
+
+test read {
+  "a 10 20", :exclusive                                    => "a 10..20 at 29.97ndf"
+  "a 10 20", :inclusive                                    => "a 10..21 at 29.97ndf"
+  "a 10 10", :inclusive                                    => "a 10..11 at 29.97ndf"
+  " scène#1\t1+00@24  00:00:01:00@24 # retake", :exclusive => "scène#1 16..24 at 24"
+  "a 00:01:00;02 1900", :exclusive                         => "a 1800..1900 at 29.97df"
+  "a 1700 00:01:00;02", :exclusive                         => "a 1700..1800 at 29.97df"
+  "a 23:59:59:00@1 00:00:01:00+1d@1", :exclusive           => "a 86399..86401 at 1"
+  "  ", :exclusive                                         => "no shot"
+  "#a 10 20", :exclusive                                   => "no shot"
+}
+
+test "a shot has to have frames" {
+  expect read("a 10 10") fails ShotError.empty
+  expect read("a 10 9", each(OutPoint.all)) fails ShotError.backward
+  expect read("a 23:59:59:00 00:00:01:00") fails ShotError.backward
+}
+
+test "a shot's two ends have to be at one rate" {
+  expect read("a 0@24 100@25") fails ShotError.different_rates(_, _)
+  expect read("a 01:00:00;00 01:00:04:00") fails ShotError.different_rates(_, _)
+}
+
+test "a line that isn't a shot is refused" {
+  expect read(each("a", "10 20", "a 10 20 24")) fails ShotError.not_three_words
+  expect read("a 00:01:00;00 00:02:00;02") fails ShotError.bad_value(_)
+  expect read([0xff]) fails ShotError.not_utf8
+}
