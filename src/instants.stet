@@ -80,10 +80,17 @@ pub fn Landing.rounded_up(self) -> Frame {
   if @is_exact() { @frame } else { frames.checked(@frame + 1) }
 }
 
-// How far it is from the start of `frame`, in frames, as in "2/5".
+// How much of a frame lies between `frame` and this point, as in "2/5".
 pub fn Landing.past_text(self) -> Text { fraction_text(@part, @whole) }
 
+// How much of a frame lies between this point and `rounded_up`.
+pub fn Landing.remaining_text(self) -> Text {
+  if @is_exact() { "0" } else { fraction_text(@whole.sub(@part), @whole) }
+}
+
 fn fraction_text(part: Integer, whole: Integer) -> Text {
+  if part.is_zero() { return "0" }
+
   common = part.magnitude.gcd(whole.magnitude).to_integer()
   "{divide(part, common).quotient}/{divide(whole, common).quotient}"
 }

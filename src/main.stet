@@ -4,7 +4,8 @@ import io
 import system
 import ./footage { Gauge }
 import ./rates { Rate, WrittenRate }
-import ./report { Operation }
+import ./report { Operation, ShotLayout }
+import ./shots
 import ./values { Defaults, Value }
 
 // Converts among timecodes, frame numbers and feet and frames.
@@ -20,9 +21,15 @@ data Options {
 }
 
 type Command =
-  | convert(value: Values)                // show each value in every notation
-  | add(first: Text, other: Values)       // add values up
-  | subtract(first: Text, other: Values)  // take the others from the first
+  | convert(value: Values)                     // show each value in every notation
+  | add(first: Text, other: Values)            // add values up
+  | subtract(first: Text, other: Values)       // take the others from the first
+  | shots(file: cli.FileOrDash?, ShotOptions)  // show the range of each line's NAME IN OUT
+
+data ShotOptions {
+  handles: Size = 8,  // spare frames at each end, at the shot's own rate
+  inclusive: Bool,    // OUT is the shot's last frame, and not the one after it
+}
 
 type Values = List<Text> where it.size > 0
 
@@ -30,8 +37,15 @@ Options is cli.Cli {
   rate as "-r --rate RATE", to as "-t --to RATE", film as "--film GAUGE", command as "COMMAND"
 }
 
+ShotOptions is cli.Cli { handles as "--handles FRAMES" }
+
 // The ways that a run can fail, each with its message.
-type Failure = bad_value(Text) | bad_option(Text) | lost_output(Text)
+type Failure =
+  | bad_value(Text)
+  | bad_lines(Int)
+  | bad_option(Text)
+  | unreadable(Text)
+  | lost_output(Text)
 
 fn read_rate(option: Str, given: Text?) -> WrittenRate? {
   text = try given
@@ -67,6 +81,29 @@ fn sum(first: Str, operation: Operation, others: [Text], defaults: Defaults, tar
   print(sheet)
 }
 
+// Reports every bad line. If there's one it prints no shots, since a part could pass for the whole.
+fn list_shots(file: cli.FileOrDash?, defaults: Defaults, layout: ShotLayout) {
+  var output = "", line_number = 0, bad_lines = 0
+  io.reader_or_stdin(file?.path()).each_line(line => {
+    line_number += 1
+    add_shot(edit output, line, defaults, layout) catch e {
+      warn("line {line_number}: {e}")
+      bad_lines += 1
+    }
+  }) catch e {
+    fail Failure.unreadable("{e}")
+  }
+
+  if bad_lines > 0 { fail Failure.bad_lines(bad_lines) }
+  print(output)
+}
+
+fn add_shot(edit output: Text, line: [u8], defaults: Defaults, layout: ShotLayout) {
+  shot = shots.parse_line(line, defaults, layout.out_point) else return
+  if not output.is_empty() { output.add("\n") }
+  output.add(report.shot_table(shot, layout))
+}
+
 fn run(options: Options) {
   defaults = Defaults { rate: read_rate("--rate", options.rate), gauge: options.film }
   target = read_rate("--to", options.to)?.rate
@@ -74,11 +111,20 @@ fn run(options: Options) {
     :convert(texts) => convert(texts, defaults, target)
     :add(first, others) => sum(first, :add, others, defaults, target)
     :subtract(first, others) => sum(first, :subtract, others, defaults, target)
+    :shots(file, given) => list_shots(file, defaults, ShotLayout {
+      handles: given.handles,
+      out_point: if given.inclusive { :inclusive } else { :exclusive },
+      target,
+      gauge: options.film,
+    })
   }
 }
 
+fn warn(message: Str) { Log.line("timecode: {system.unquoted_line(message)}") }
+
 fn complain(exit_code: u8, message: Str) -> u8 {
-  io.report(exit_code, "timecode: {system.unquoted_line(message)}")
+  warn(message)
+  exit_code
 }
 
 fn main() -> u8 {
@@ -86,7 +132,9 @@ fn main() -> u8 {
   run(options) catch failure {
     return match failure {
       :bad_value(message) => complain(1, message)
-      :bad_option(message) => complain(2, message)
+      :bad_lines(count) =>
+        complain(1, "{count.with_noun("bad line", "bad lines")}, so no shots were printed")
+      :bad_option(message) | :unreadable(message) => complain(2, message)
       :lost_output(message) => complain(3, message)
     }
   }

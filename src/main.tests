@@ -1,5 +1,5 @@
 // These tests run the real main on a simulated machine.
-import server/scenarios { CommandResult, run_command }
+import server/scenarios { CommandResult, run_command, write_file }
 
 fn with_tool(scene: fn()) { scenarios.run(main, autostart: false, scene) }
 
@@ -104,5 +104,95 @@ test "a bad command line exits with 2" with scenarios {
       == refuses(2, "--rate 30df: drop-frame timecode only exists at 29.97, 59.94 and 119.88")
     expect run_command("convert 1@24 --film 70mm")
       == refuses(2, "--film has to be one of 35mm, 16mm (see --help)")
+  })
+}
+
+test "shots shows each shot's range, its length and its range with handles" with scenarios {
+  with_tool(() => {
+    write_file("reel.txt", "# Reel 1\r\nsh010 01:00:00:00 01:00:04:00\r\n\r\nsh020 3 6+05")
+    expect run_command("shots reel.txt -r 24") == prints("""
+      sh010 at 24           in          out       length    handle in   handle out
+        timecode   01:00:00:00  01:00:04:00  00:00:04:00  00:59:59:16  01:00:04:08
+        frames           86400        86496           96        86392        86504
+        35mm           5400+00      5406+00         6+00      5399+08      5406+08
+
+      sh020 at 24           in          out       length       handle in   handle out
+        timecode   00:00:00:03  00:00:04:05  00:00:04:02  23:59:59:19-1d  00:00:04:13
+        frames               3          101           98              -5          109
+        35mm              0+03         6+05         6+02           -0+05         6+13
+      """)
+    expect run_command("shots") == CommandResult {}
+  })
+}
+
+test "shots --to rounds outward, and says by how much" with scenarios {
+  with_tool(() => {
+    arguments = "shots - -r 24 --to 25 --inclusive --handles 2 --film 16mm"
+    expect run_command(arguments, input: "a 25 47\n") == prints("""
+      a at 24              in         last       length    handle in  handle last
+        timecode  00:00:01:01  00:00:01:23  00:00:00:23  00:00:00:23  00:00:02:01
+        frames             25           47           23           23           49
+        16mm             0+25         1+07         0+23         0+23         1+09
+      a at 25              in         last       length    handle in  handle last
+        timecode  00:00:01:01  00:00:01:24  00:00:00:24  00:00:00:23  00:00:02:02
+        frames             26           49           24           23           52
+        16mm             0+26         1+09         0+24         0+23         1+12
+      Rounding outward at 25 adds 1/24 of a frame before the shot and 0 after it.
+      """)
+    expect run_command(arguments, input: "a 24 24\n").stdout
+      .ends_with("adds 0 of a frame before the shot and 23/24 after it.\n")
+    expect not run_command(arguments, input: "a 24 47\n").stdout.contains("Rounding")
+  })
+}
+
+test "shots reports every bad line, and then prints no shots" with scenarios {
+  with_tool(() => {
+    input = "a 0 10\nb 00:01:00;01 2000\n\nc 10 5\nd 01:00:00;00 01:00:04:00\n"
+    expect run_command("shots -r 29.97", input: input) == refuses(1, """
+      line 2: 00:01:00;01: drop-frame skips that label, and starts that minute at frame 02
+      timecode: line 4: the out point is before the in point. If it's after midnight, add +1d to its timecode
+      timecode: line 5: the in point is at 29.97df, but the out point is at 29.97ndf
+      timecode: 3 bad lines, so no shots were printed
+      """)
+    expect run_command("shots nowhere") == refuses(2, `"nowhere": no such file or folder`)
+  })
+}
+
+table Speed | written: Str | ticks_per_frame: Int {  // There are 1,200,000 ticks to a second.
+  film      | "24"         | 50_000
+  pal       | "25"         | 48_000
+  slow_film | "23.976"     | 50_050
+  ntsc      | "29.97df"    | 40_040
+  sound     | "48000"      | 25
+}
+
+// The frames at `to` that overlap those from `first` to `last` at `from`, as a first and a last.
+fn overlapping(first: Int, last: Int, from: Speed, to: Speed) -> (Int, Int) {
+  first_tick = first * from.ticks_per_frame
+  last_tick = (last + 1) * from.ticks_per_frame - 1
+  (first_tick.floor_div(to.ticks_per_frame), last_tick.floor_div(to.ticks_per_frame))
+}
+
+test "a shot's printed frames are those that overlap it and its handles" (
+  start: i32,
+  more_frames: u16,
+  handles: u8,
+  from: Speed,
+  to: Speed,
+  is_inclusive: Bool,
+) with scenarios {
+  (first, last) = (Int(start), Int(start) + more_frames)
+  (flag, past) = if is_inclusive { ("--inclusive", 0) } else { ("", 1) }
+  expected = [from, to].map(speed => {
+    (a, b) = overlapping(first, last, from, speed)
+    (c, d) = overlapping(first - handles, last + handles, from, speed)
+    "frames {a} {b + past} {b - a + 1} {c} {d + past}"
+  })
+
+  with_tool(() => {
+    arguments = "shots -r {from.written} -t {to.written} --handles {handles} {flag}"
+    output = run_command(arguments, input: "a {first} {last + past}").stdout
+    rows = output.lines().map(line => line.words().list().join(" "))
+    expect rows.filter(row => row.starts_with("frames")) == expected
   })
 }

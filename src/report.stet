@@ -2,7 +2,9 @@
 import unicode { Align }
 import ./footage { Gauge }
 import ./instants { Instant }
+import ./ranges { Conversion, Range }
 import ./rates { Rate }
+import ./shots { OutPoint, Shot }
 import ./values { Value }
 
 // Shows one value in each notation, and where it lands at the target rate if there is one.
@@ -76,4 +78,43 @@ fn Sheet.text(self) -> Text {
   heading: List<Text> = ["", "rate", "timecode", "frame", @gauge.title, "seconds"]
   alignments: List<Align> = [:left, :left, :left, :right, :right, :right]
   unicode.format_table([heading] + @rows, alignments) + @notes
+}
+
+pub data ShotLayout { handles: Size, out_point: OutPoint, target: Rate?, gauge: Gauge }
+
+// Shows a shot's range, its length and its range with handles, and the same at the target rate if
+// there is one. The handles are added before converting, so that none of them is lost either.
+pub fn shot_table(shot: Shot, layout: ShotLayout) -> Text {
+  padded = shot.range.with_handles(layout.handles)
+  var rows = range_rows(shot.name, shot.range, padded, layout), note = ""
+  if layout.target is some(rate) {
+    converted = shot.range.convert(rate)
+    rows.append(range_rows(shot.name, converted.range, padded.convert(rate).range, layout))
+    note = rounding_note(converted)
+  }
+
+  unicode.format_table(rows, [:left, :right, :right, :right, :right, :right]) + note
+}
+
+fn range_rows(name: Str, range: Range, padded: Range, layout: ShotLayout) -> List<List<Text>> {
+  (out, back) = (layout.out_point.heading, layout.out_point.frames_before_end)
+  columns = [range.start, range.end - back, range.length(), padded.start, padded.end - back]
+  [
+    ["{name} at {range.rate}", "in", out, "length", "handle in", "handle {out}"],
+    titled("timecode", columns.map(frame => values.timecode_text(frame, range.rate))),
+    titled("frames", columns.map(frame => "{frame}")),
+    titled(layout.gauge.title, columns.map(frame => "{footage.footage_of(frame, layout.gauge)}")),
+  ]
+}
+
+fn titled(title: Str, take cells: List<Text>) -> List<Text> {
+  cells.insert(0, "  {title}")
+  cells
+}
+
+fn rounding_note(converted: Conversion) -> Text {
+  if converted.head.is_exact() and converted.tail.is_exact() { return "" }
+
+  (head, tail) = (converted.head.past_text(), converted.tail.remaining_text())
+  "Rounding outward at {converted.range.rate} adds {head} of a frame before the shot and {tail} after it.\n"
 }
