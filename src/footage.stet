@@ -1,4 +1,6 @@
 // Film lengths in feet and frames.
+must not panic
+
 import cli
 import ./frames { Frame }
 

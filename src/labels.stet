@@ -1,4 +1,6 @@
 // Timecode labels, and which frame of the day each one names.
+must not panic
+
 import ./rates { Rate }
 
 pub type Hour = Int where 0 <= it < 24

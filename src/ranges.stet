@@ -1,4 +1,6 @@
 // A run of frames, its spare frames, and the frames that cover it at another rate.
+must only panic explicitly
+
 import ./frames { Frame, max_frame }
 import ./instants { Instant, Landing }
 import ./rates { Rate }
