@@ -1,0 +1,41 @@
+#!/bin/sh
+# Runs the built program, $PROGRAM, on long inputs and with an output that fails.
+set -eu
+
+# Runs a command, saves what it prints in the files out and err, and checks its exit code.
+run() {
+  wanted=$1
+  shift
+  code=0
+  "$@" > out 2> err || code=$?
+  [ "$code" = "$wanted" ] || { echo "exit code $code, and not $wanted: $(cat err)"; exit 1; }
+}
+
+expect_same() {
+  [ "$1" = "$2" ] || { echo "got '$1', and not '$2'"; exit 1; }
+}
+
+last_row() { grep "$1" out | tail -n 1 | tr -s ' '; }
+
+# A whole day, cut into 86,400 shots of a second each. The drop-frame day is 2.6 frames shorter.
+awk 'BEGIN { for (i = 0; i < 86400; i++) print "sh" i, i * 24, (i + 1) * 24 }' > day.txt
+run 0 "$PROGRAM" shots day.txt --rate 24 --to 29.97df --handles 0
+expect_same "$(grep -c ' at 29.97df  ' out)" 86400
+expect_same "$(last_row timecode)" \
+  " timecode 23:59:59;02 00:00:00;03+1d 00:00:01;01 23:59:59;02 00:00:00;03+1d"
+
+# 24,000 frames at 23.976, added one at a time, take exactly 1,001 seconds.
+run 0 "$PROGRAM" add $(yes 1 | head -n 24000) --rate 23.976 --to 25
+expect_same "$(last_row equals)" "equals 25 00:16:41:00 25025 1564+01 1001.000"
+
+# The largest frame number at the slowest rate, and at the fastest.
+run 0 "$PROGRAM" convert 1000000000000000000@1/4294967295 --film 16mm
+expect_same "$(last_row value | cut -d ' ' -f 3,6)" \
+  "01:46:40:00+11574074074074d 4294967295000000000000000000.000"
+run 1 "$PROGRAM" convert 1000000000000000000@1/4294967295 --to 4294967295
+
+if [ -w /dev/full ]; then
+  code=0
+  "$PROGRAM" convert 1001@24 > /dev/full 2> err || code=$?
+  expect_same "$code" 3
+fi
