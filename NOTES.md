@@ -25,3 +25,23 @@ SPEC.md doesn't settle these. Each says what the program does until the owner de
 5. Converting a shot to another rate loses none of it, and adds less than a frame at each end.
 6. A shot always gets all of its spare frames, at both ends.
 7. A timecode, a frame number or a film length that's printed reads back as the same frame.
+
+## Other rules
+- A bare 29.97, 59.94 or 119.88 is drop-frame for a timecode with a semicolon, and otherwise
+  non-drop, as it is after `--to`. A semicolon with `ndf`, or at any other rate, is refused.
+- `30df` is refused, since people use it both for 29.97 and for a true 30.
+- The decimal rates are 11.988, 12.5, 14.985, 23.976 (or 23.98), 29.97, 47.952 (or 47.95), 59.94 and
+  119.88, and whole ones such as 24.000. Any other has to be written as a ratio.
+- At a rate that isn't whole, a second of timecode has the next whole number of labels.
+- Leading zeros don't matter, and any of a timecode's separators may be the semicolon.
+- A length's timecode is the label of the frame that far from frame 0. So one drop-frame minute of
+  1,800 frames is 00:01:00;02, and a negative total wraps to the day before.
+- The seconds column is the only rounded number. It's to the nearest millisecond.
+- A shot's line is exactly three words. A word that begins with # starts a comment.
+- A shot's two ends have to run at the same speed. If both are timecodes, both or neither have to be
+  drop-frame. The shot is numbered as its timecodes are, or else as its in point is.
+- A shot with no frames, or whose out point is before its in point, is refused. One that crosses
+  midnight says so with `+1d`.
+- With `--to`, handles are added first and that range is then rounded outward.
+- If any line of a shot list is bad, every bad line is reported and no shots are printed.
+- A frame number or length beyond 10^18 is refused, and so is a rate's term beyond 32 bits.
