@@ -158,6 +158,17 @@ test "shots reports every bad line, and then prints no shots" with scenarios {
   })
 }
 
+test "shots says what's wrong with a line that isn't a shot" with scenarios {
+  with_tool(() => {
+    expect run_command("shots -r 24", input: concat(["a 5 5\nb 5\n", [0xff]])) == refuses(1, """
+      line 1: the shot has no frames. If its out point is its last frame, give --inclusive
+      timecode: line 2: expected a one-word name, an in point and an out point
+      timecode: line 3: the line isn't UTF-8
+      timecode: 3 bad lines, so no shots were printed
+      """)
+  })
+}
+
 table Speed | written: Str | ticks_per_frame: Int {  // There are 1,200,000 ticks to a second.
   film      | "24"         | 50_000
   pal       | "25"         | 48_000
