@@ -1,12 +1,18 @@
 // Frame rates, kept as exact ratios.
+part proofs/lowest_terms
 
 // Video and sound files store a rate's two terms in 32 bits each.
 pub type Term = Int where 1 <= it <= 0xffff_ffff
 
-// `numerator` frames take `denominator` seconds. The ratio is in lowest terms, so equal rates are
-// ==. Drop-frame changes how the frames are labeled, and not how fast they run.
-pub data Rate { numerator: Term, denominator: Term = 1, is_drop_frame: Bool = false }
-  where not is_drop_frame or has_drop_frame_form(numerator, denominator)
+// `numerator` frames take `denominator` seconds. Drop-frame changes how the frames are labeled, and
+// not how fast they run.
+pub type Rate {
+  pub readonly numerator: Term,
+  pub readonly denominator: Term = 1,
+  pub readonly is_drop_frame: Bool = false,
+} where not is_drop_frame or has_drop_frame_form(numerator, denominator)
+  // The ratio is in lowest terms, so a speed has only one form.
+  claim @numerator.gcd(@denominator) == 1
 
 // A rate as someone wrote it. A bare "29.97" doesn't say whether it's drop-frame, as "29.97df" and
 // "29.97ndf" do, and so leaves that to the timecode that it comes with.
@@ -25,29 +31,49 @@ pub RateError is Shown {
 
 // The rates that people write as decimals, most of them rounded. The first for a ratio is printed.
 const decimal_names: List<(Text, Rate)> = [
-  ("11.988", Rate { numerator: 12000, denominator: 1001 }),
-  ("12.5", Rate { numerator: 25, denominator: 2 }),
-  ("14.985", Rate { numerator: 15000, denominator: 1001 }),
-  ("23.976", Rate { numerator: 24000, denominator: 1001 }),
-  ("23.98", Rate { numerator: 24000, denominator: 1001 }),
-  ("29.97", Rate { numerator: 30000, denominator: 1001 }),
-  ("47.952", Rate { numerator: 48000, denominator: 1001 }),
-  ("47.95", Rate { numerator: 48000, denominator: 1001 }),
-  ("59.94", Rate { numerator: 60000, denominator: 1001 }),
-  ("119.88", Rate { numerator: 120000, denominator: 1001 }),
+  ("11.988", Rate(12000, 1001)),
+  ("12.5", Rate(25, 2)),
+  ("14.985", Rate(15000, 1001)),
+  ("23.976", Rate(24000, 1001)),
+  ("23.98", Rate(24000, 1001)),
+  ("29.97", Rate(30000, 1001)),
+  ("47.952", Rate(48000, 1001)),
+  ("47.95", Rate(48000, 1001)),
+  ("59.94", Rate(60000, 1001)),
+  ("119.88", Rate(120000, 1001)),
 ]
 
 fn has_drop_frame_form(numerator: Int, denominator: Int) -> Bool {
   denominator == 1001 and numerator is 30000 | 60000 | 120000
 }
 
+// The non-drop rate at which `numerator` frames take `denominator` seconds.
+pub fn Rate.new(numerator: Term, denominator: Term = 1) -> Rate {
+  claim result.numerator * denominator == numerator * result.denominator
+  claim not result.is_drop_frame
+
+  proof reducing_gives_lowest_terms(numerator, denominator)
+  common = numerator.gcd(denominator)
+  Rate { numerator: numerator / common, denominator: denominator / common }
+}
+
 pub fn Rate.with_drop_frame(self) -> Rate {
+  claim if succeeds { result.is_drop_frame and is_same_speed(result, self) }
+
   if not has_drop_frame_form(@numerator, @denominator) { fail RateError.no_drop_frame }
   Rate { ..self, is_drop_frame: true }
 }
 
 pub fn Rate.has_speed_of(self, other: Rate) -> Bool {
+  claim result == is_same_speed(self, other)
+
+  proof lowest_terms_are_unique(@numerator, @denominator, other.numerator, other.denominator)
   @numerator == other.numerator and @denominator == other.denominator
+}
+
+// Whether two rates show as many frames in a second, however their ratios are written.
+pub spec fn is_same_speed(a: Rate, b: Rate) -> Bool {
+  a.numerator * b.denominator == b.numerator * a.denominator
 }
 
 pub Rate is Shown {
@@ -81,18 +107,15 @@ fn parse_speed(text: Str) -> Rate {
   if text.cut('.') is (whole, some(fraction)) { return parse_decimal(whole, fraction) }
 
   (above, below) = text.cut('/')
-  numerator = parse_term(above)
-  denominator = parse_term(below else "1")
-  common = numerator.gcd(denominator)
-  Rate { numerator: numerator / common, denominator: denominator / common }
+  Rate(parse_term(above), parse_term(below else "1"))
 }
 
 // A decimal is never taken at face value, since 23.976 isn't 23976/1000.
 fn parse_decimal(whole: Str, fraction: Str) -> Rate {
   if not is_digits(whole) or not is_digits(fraction) { fail RateError.malformed }
 
-  last_digit = fraction.bytes.find_last_where(digit => digit != '0')
-    else return Rate { numerator: parse_term(whole) }
+  last_digit =
+    fraction.bytes.find_last_where(digit => digit != '0') else return Rate(parse_term(whole))
   trimmed = "{whole}.{fraction[..last_digit + 1]}"
   (_, rate) =
     decimal_names.first_where(((name, _)) => name == trimmed) else fail RateError.unknown_decimal

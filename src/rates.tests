@@ -54,3 +54,12 @@ test "a printed rate reads back" (numerator: Term, denominator: Term) {
   expect i128(rate.numerator) * denominator == i128(numerator) * rate.denominator
   expect parse("{rate}").rate == rate
 }
+
+test "a rate is the same however its ratio is written" (
+  numerator: u16,
+  denominator: u16,
+  more: u8,
+) {
+  (above, below, factor) = (Int(numerator) + 1, Int(denominator) + 1, Int(more) + 1)
+  expect parse("{above * factor}/{below * factor}") == parse("{above}/{below}")
+}

@@ -11,6 +11,7 @@ test read {
   "a 00:01:00;02 1900", :exclusive                         => "a 1800..1900 at 29.97df"
   "a 1700 00:01:00;02", :exclusive                         => "a 1700..1800 at 29.97df"
   "a 23:59:59:00@1 00:00:01:00+1d@1", :exclusive           => "a 86399..86401 at 1"
+  "a 10@24 20@48/2", :exclusive                            => "a 10..20 at 24"
   "  ", :exclusive                                         => "no shot"
   "#a 10 20", :exclusive                                   => "no shot"
 }
@@ -22,7 +23,7 @@ test "a shot has to have frames" {
 }
 
 test "a shot's two ends have to be at one rate" {
-  expect read("a 0@24 100@25") fails ShotError.different_rates(_, _)
+  expect read(each("a 0@24 100@25", "a 0@25 100@25/2")) fails ShotError.different_rates(_, _)
   expect read("a 01:00:00;00 01:00:04:00") fails ShotError.different_rates(_, _)
 }
 

@@ -39,8 +39,8 @@ test timecode {
 
 test "a value's own rate comes before the default" {
   defaults = Defaults { rate: rates.parse("25"), gauge: :mm16 }
-  expect parse("1+20", defaults) == Value { frame: 60, rate: Rate { numerator: 25 } }
-  expect parse("7@24", defaults) == Value { frame: 7, rate: Rate { numerator: 24 } }
+  expect parse("1+20", defaults) == Value { frame: 60, rate: Rate(25) }
+  expect parse("7@24", defaults) == Value { frame: 7, rate: Rate(24) }
 }
 
 test "a skipped label is refused however it's written" {
