@@ -3,6 +3,7 @@ import ./footage { Footage, Gauge }
 import ./frames { Frame, TooManyFrames }
 import ./labels { Hour, Label, Sixtieth }
 import ./rates { Rate, WrittenRate }
+import ./timecodes { Timecode }
 
 // A frame at a rate. It stands for a moment or a length, which is the moment that long after
 // frame 0.
@@ -56,8 +57,7 @@ fn timecode_rate(text: Str, written: WrittenRate) -> Rate {
 
 // The frame's label, and after it the day unless that's the first, as in 00:00:01:00+1d.
 pub fn timecode_text(frame: Frame, rate: Rate) -> Text {
-  day = frame.floor_div(labels.frames_in_day(rate))
-  label = labels.label_of(frame.floor_mod(labels.frames_in_day(rate)), rate)
+  Timecode { day, label } = timecodes.timecode_of(frame, rate)
 
   clock = "{label.hours.zero_pad(2)}:{label.minutes.zero_pad(2)}:{label.seconds.zero_pad(2)}"
   separator = if rate.is_drop_frame { ";" } else { ":" }
@@ -72,7 +72,7 @@ fn parse_timecode(text: Str, rate: Rate) -> Frame {
   day_at = text.find_in(signs) else text.size
   label = parse_label(text[..day_at])
   day = parse_day(text[day_at..])
-  frames.checked(i128(day) * labels.frames_in_day(rate) + labels.frame_of(label, rate))
+  timecodes.frame_of(Timecode { day, label }, rate)
 }
 
 fn parse_label(text: Str) -> Label {
