@@ -2,7 +2,7 @@
 must not panic
 
 import cli
-import ./frames { Frame }
+import ./frames { Frame, max_frame }
 
 pub table Gauge | title: Str | frames_per_foot: Int {
   mm35          | "35mm"     | 16
@@ -31,6 +31,7 @@ pub PastEndOfFoot is Shown {
 
 pub fn footage_of(frame: Frame, gauge: Gauge) -> Footage {
   claim frame_of(result, gauge) == frame
+  claim result.is_negative == (frame < 0)  // So frame 0 is never -0+00.
 
   Footage {
     is_negative: frame < 0,
@@ -40,7 +41,19 @@ pub fn footage_of(frame: Frame, gauge: Gauge) -> Footage {
 }
 
 pub fn frame_of(footage: Footage, gauge: Gauge) -> Frame {
-  claim if footage.frames >= gauge.frames_per_foot { fails }
+  claim {
+    foot = match gauge {
+      :mm35 => 16
+      :mm16 => 40
+    }
+
+    length = footage.feet * foot + footage.frames
+    if footage.frames < foot and length <= max_frame {
+      succeeds and result == if footage.is_negative { -length } else { length }
+    } else {
+      fails
+    }
+  }
 
   if footage.frames >= gauge.frames_per_foot { fail PastEndOfFoot { gauge } }
   count = i128(footage.feet) * gauge.frames_per_foot + footage.frames
