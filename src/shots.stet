@@ -1,7 +1,7 @@
 // Shot lists, which have a line such as "sh010 01:00:00:00 01:00:04:00" for each shot.
-import ./frames { Frame }
+import ./frames { Frame, max_frame }
 import ./ranges { Range }
-import ./rates { Rate }
+import ./rates { Rate, is_same_speed }
 import ./values { Defaults, Value }
 
 pub data Shot { name: Text, range: Range }
@@ -38,16 +38,66 @@ pub ShotError is Shown {
 // Returns none for a line that's blank or only a comment. A word that begins with # starts a
 // comment.
 pub fn parse_line(line: [u8], defaults: Defaults, out_point: OutPoint) -> Shot? {
+  claim if succeeds and result is some(shot) {
+    line.utf8() is some(text)
+      and text.words().list() is [name, in_text, out_text, ..]
+      and shot.name == name
+      and shot.range == parse_range(in_text, out_text, defaults, out_point)
+  }
+
+  // No other line is passed over.
+  claim if succeeds and result is none {
+    line.utf8() is some(text) and if text.words().list() is [first, ..] { first.starts_with("#") }
+  }
+
   text = line.utf8() else fail ShotError.not_utf8
   var words = text.words().list()
   if words.find_where(word => word.starts_with("#")) is some(comment) { words.truncate(comment) }
   if words.is_empty() { return none }
 
   [name, in_text, out_text] = words else fail ShotError.not_three_words
+  Shot { name, range: parse_range(in_text, out_text, defaults, out_point) }
+}
+
+fn parse_range(in_text: Str, out_text: Str, defaults: Defaults, out_point: OutPoint) -> Range {
+  // The range is the frames that were written, and they're never taken to be at another speed.
+  claim if succeeds {
+    (first, second) = (values.parse(in_text, defaults), values.parse(out_text, defaults))
+    result.start == first.frame
+      and result.end == end_at(second.frame, out_point)
+      and is_same_speed(result.rate, first.rate)
+      and is_same_speed(result.rate, second.rate)
+  }
+
+  // It's numbered as its timecodes are.
+  claim if succeeds and values.is_timecode(in_text) {
+    result.rate == values.parse(in_text, defaults).rate
+  }
+
+  claim if succeeds and values.is_timecode(out_text) {
+    result.rate == values.parse(out_text, defaults).rate
+  }
+
+  // Two points at one rate, in order and with a frame or more to them, are accepted.
+  claim if values.parse(in_text, defaults) returns first
+      and values.parse(out_text, defaults) returns second {
+    end = end_at(second.frame, out_point)
+    if first.rate == second.rate and 1 <= end - first.frame <= max_frame and end <= max_frame {
+      succeeds
+    }
+  }
+
   first = parse_point(in_text, defaults)
   second = parse_point(out_text, defaults)
-  rate = shared_rate(first, second)
-  Shot { name, range: range_of(first.value.frame, second.value.frame, rate, out_point) }
+  range_of(first.value.frame, second.value.frame, shared_rate(first, second), out_point)
+}
+
+// The first frame after a shot that has this out point.
+pub spec fn end_at(out_frame: Int, out_point: OutPoint) -> Int {
+  match out_point {
+    :exclusive => out_frame
+    :inclusive => out_frame + 1
+  }
 }
 
 data Point { value: Value, is_timecode: Bool }
