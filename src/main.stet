@@ -4,8 +4,9 @@ import io
 import system
 import ./footage { Gauge }
 import ./rates { Rate, WrittenRate }
-import ./report { Operation, ShotLayout }
+import ./report { ShotLayout }
 import ./shots
+import ./sums { Operation }
 import ./values { Defaults, Value }
 
 // Converts among timecodes, frame numbers and feet and frames.

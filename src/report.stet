@@ -5,6 +5,7 @@ import ./instants { Instant }
 import ./ranges { Conversion, Range }
 import ./rates { Rate }
 import ./shots { OutPoint, Shot }
+import ./sums { Operation }
 import ./values { Value }
 
 // Shows one value in each notation, and where it lands at the target rate if there is one.
@@ -18,11 +19,6 @@ pub fn conversion(value: Value, target: Rate?, gauge: Gauge) -> Text {
   sheet.text()
 }
 
-pub table Operation | symbol: Str | sign: Int {
-  add               | "+"         | 1
-  subtract          | "-"         | -1
-}
-
 // Adds or subtracts each of `others`. The total is shown at the first value's rate, and then at the
 // target rate if there is one. Both come from the exact total, so nothing is rounded twice.
 pub fn sum(
@@ -32,13 +28,11 @@ pub fn sum(
   target: Rate?,
   gauge: Gauge,
 ) -> Text {
-  var sheet = Sheet { gauge }, total = Instant.of(first.frame, first.rate)
+  var sheet = Sheet { gauge }
   sheet.add_value("", first)
-  for other in others {
-    sheet.add_value(operation.symbol, other)
-    total.advance(operation.sign * other.frame, other.rate)
-  }
+  for other in others { sheet.add_value(operation.symbol, other) }
 
+  total = sums.total(first, operation, others)
   sheet.add_landing("equals", total, first.rate)
   if target is some(rate) { sheet.add_landing("equals", total, rate) }
   sheet.text()
