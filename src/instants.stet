@@ -80,19 +80,56 @@ pub fn Landing.rounded_up(self) -> Frame {
   if @is_exact() { @frame } else { frames.checked(@frame + 1) }
 }
 
-// How much of a frame lies between `frame` and this point, as in "2/5".
-pub fn Landing.past_text(self) -> Text { fraction_text(@part, @whole) }
+// How much of a frame lies between `frame` and this point.
+pub fn Landing.past(self) -> Fraction {
+  claim result.equals(@part.value(), @whole.value())
 
-// How much of a frame lies between this point and `rounded_up`.
-pub fn Landing.remaining_text(self) -> Text {
-  if @is_exact() { "0" } else { fraction_text(@whole.sub(@part), @whole) }
+  Fraction(@part, @whole)
 }
 
-fn fraction_text(part: Integer, whole: Integer) -> Text {
-  if part.is_zero() { return "0" }
+// How much of a frame lies between this point and `rounded_up`.
+pub fn Landing.remaining(self) -> Fraction {
+  claim if @rounded_up() returns next {
+    result.equals((next - @frame) * @whole.value() - @part.value(), @whole.value())
+  }
 
+  Fraction(if @is_exact() { @part } else { @whole.sub(@part) }, @whole)
+}
+
+// A part of one frame, such as 2/5.
+pub type Fraction { above: Integer, below: Integer }
+  claim 0 <= @above.value() < @below.value()
+
+pub spec fn Fraction.equals(self, above: Int, below: Int) -> Bool {
+  @above.value() * below == above * @below.value()
+}
+
+// Puts `part / whole` in lowest terms.
+fn Fraction.new(part: Integer, whole: Integer) -> Fraction {
+  proved require 0 <= part.value() < whole.value()
+  claim result.equals(part.value(), whole.value())
+
+  // The library's gcd isn't proved, so this checks that it divides both.
   common = part.magnitude.gcd(whole.magnitude).to_integer()
-  "{divide(part, common).quotient}/{divide(whole, common).quotient}"
+  (above, below) = (divide(part, common), divide(whole, common))
+  if not above.remainder.is_zero() or not below.remainder.is_zero() {
+    panic("a common divisor leaves no remainder")
+  }
+
+  Fraction { above: above.quotient, below: below.quotient }
+}
+
+pub Fraction is Shown {
+  fn text(self) -> Text {
+    claim result
+      == if @above.value() == 0 {
+        "0"
+      } else {
+        signed_decimal(@above.value()) + "/" + signed_decimal(@below.value())
+      }
+
+    if @above.is_zero() { "0" } else { "{@above.decimal()}/{@below.decimal()}" }
+  }
 }
 
 // The time in seconds, to the nearest millisecond. A half rounds away from 0.

@@ -4,7 +4,7 @@ fn instant(frame: Frame, rate: Str) -> Instant { Instant.of(frame, rates.parse(r
 
 fn landed(frame: Frame, from: Str, to: Str) -> Text {
   landing = instant(frame, from).land(rates.parse(to).rate)
-  if landing.is_exact() { "{landing.frame}" } else { "{landing.frame} + {landing.past_text()}" }
+  if landing.is_exact() { "{landing.frame}" } else { "{landing.frame} + {landing.past()}" }
 }
 
 test landed {
@@ -60,4 +60,17 @@ test "a sum agrees with a count of ticks that every rate divides" (
   expect landing.frame == ticks.floor_div(to.ticks_per_frame)
   expect landing.part.mul_int(to.ticks_per_frame)
     == landing.whole.mul_int(ticks.floor_mod(to.ticks_per_frame))
+}
+
+test "a landing's two fractions are in lowest terms, and make up one frame" (
+  frame: i32,
+  from: Speed,
+  to: Speed,
+) {
+  landing = instant(frame, from.written).land(rates.parse(to.written).rate)
+  past = (Int(frame) * from.ticks_per_frame).floor_mod(to.ticks_per_frame)
+  common = past.gcd(to.ticks_per_frame)
+  (part, whole) = (past / common, to.ticks_per_frame / common)
+  expect "{landing.past()} and {landing.remaining()}"
+    == if part == 0 { "0 and 0" } else { "{part}/{whole} and {whole - part}/{whole}" }
 }

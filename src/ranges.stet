@@ -50,6 +50,16 @@ pub fn Range.convert(self, rate: Rate) -> Conversion {
       and is_earlier(result.range.end - 1, rate, @end, @rate)
   }
 
+  // So `head.past()` and `tail.remaining()` are what the rounding adds at each end.
+  claim if succeeds {
+    is_where_it_lands(result.head, @start, @rate, rate) and result.head.frame == result.range.start
+  }
+
+  claim if succeeds {
+    is_where_it_lands(result.tail, @end, @rate, rate)
+      and result.tail.rounded_up() == result.range.end
+  }
+
   claim if is_ordinary(self) and is_ordinary_change(@rate, rate) { succeeds }
 
   head = land(@start, @rate, rate)
@@ -58,6 +68,7 @@ pub fn Range.convert(self, rate: Rate) -> Conversion {
 }
 
 fn land(frame: Frame, from: Rate, to: Rate) -> Landing {
+  claim if succeeds { is_where_it_lands(result, frame, from, to) }
   claim if succeeds { not is_earlier(frame, from, result.frame, to) }
   claim if succeeds { is_earlier(frame, from, result.frame + 1, to) }
   claim if succeeds {
@@ -74,6 +85,13 @@ fn land(frame: Frame, from: Rate, to: Rate) -> Landing {
 // Whether frame `a` starts before frame `b` does, by the clock.
 pub spec fn is_earlier(a: Int, a_rate: Rate, b: Int, b_rate: Rate) -> Bool {
   a * a_rate.denominator * b_rate.numerator < b * b_rate.denominator * a_rate.numerator
+}
+
+// Whether this point among the frames at `to` is the start of `frame`, by the clock.
+pub spec fn is_where_it_lands(landing: Landing, frame: Int, from: Rate, to: Rate) -> Bool {
+  (part, whole) = (landing.part.value(), landing.whole.value())
+  (landing.frame * whole + part) * to.denominator * from.numerator
+    == frame * from.denominator * to.numerator * whole
 }
 
 const ordinary_frames = 100_000_000_000

@@ -64,7 +64,7 @@ fn Sheet.add_landing(edit self, title: Str, instant: Instant, rate: Rate) {
   @add_value("between", Value { frame: landing.frame, rate })
   @add_value("and", Value { frame: next, rate })
   @notes.add(
-    "At {rate} it lands {landing.past_text()} of the way from frame {landing.frame} to {next}.\n"
+    "At {rate} it lands {landing.past()} of the way from frame {landing.frame} to {next}.\n"
   )
 }
 
@@ -109,6 +109,6 @@ fn titled(title: Str, take cells: List<Text>) -> List<Text> {
 fn rounding_note(converted: Conversion) -> Text {
   if converted.head.is_exact() and converted.tail.is_exact() { return "" }
 
-  (head, tail) = (converted.head.past_text(), converted.tail.remaining_text())
+  (head, tail) = (converted.head.past(), converted.tail.remaining())
   "Rounding outward at {converted.range.rate} adds {head} of a frame before the shot and {tail} after it.\n"
 }
