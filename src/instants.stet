@@ -132,10 +132,22 @@ pub Fraction is Shown {
   }
 }
 
-// The time in seconds, to the nearest millisecond. A half rounds away from 0.
-pub fn Instant.seconds_text(self) -> Text {
-  milliseconds = @ticks.mul_int(1000).div_rounded(@ticks_per_second, :half_up)
+// The nearest whole number of milliseconds. A half rounds away from 0.
+pub fn Instant.milliseconds(self) -> Integer {
+  // Twice the error, in milliseconds, is `excess / second`.
+  claim {
+    second = @ticks_per_second.value()
+    excess = 2 * (result.value() * second - 1000 * @ticks.value())
+    if @ticks.value() >= 0 { -second < excess <= second } else { -second <= excess < second }
+  }
+
+  @ticks.mul_int(1000).div_rounded(@ticks_per_second, :half_up)
     else panic("a second has at least one tick")
+}
+
+// The time in seconds, to the nearest millisecond.
+pub fn Instant.seconds_text(self) -> Text {
+  milliseconds = @milliseconds()
   digits = "{milliseconds.abs()}".pad_start(4, '0')
   sign = if milliseconds.negative { "-" } else { "" }
   "{sign}{digits[..digits.size - 3]}.{digits[digits.size - 3..]}"
