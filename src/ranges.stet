@@ -27,7 +27,7 @@ pub fn Range.with_handles(self, spare: Size) -> Range {
     result.start == @start - spare and result.end == @end + spare and result.rate == @rate
   }
 
-  claim if is_ordinary(self) and spare <= ordinary_frames { succeeds }
+  claim if is_ordinary(@start, @end) and spare <= ordinary_frames { succeeds }
 
   between(frames.checked(@start - spare), frames.checked(@end + spare), @rate)
 }
@@ -60,7 +60,7 @@ pub fn Range.convert(self, rate: Rate) -> Conversion {
       and result.tail.rounded_up() == result.range.end
   }
 
-  claim if is_ordinary(self) and is_ordinary_change(@rate, rate) { succeeds }
+  claim if is_ordinary(@start, @end) and is_ordinary_change(@rate, rate) { succeeds }
 
   head = land(@start, @rate, rate)
   tail = land(@end, @rate, rate)
@@ -97,8 +97,8 @@ pub spec fn is_where_it_lands(landing: Landing, frame: Int, from: Rate, to: Rate
 const ordinary_frames = 100_000_000_000
 
 // A range that's nowhere near too large to count, and so is never refused.
-pub spec fn is_ordinary(range: Range) -> Bool {
-  -ordinary_frames <= range.start and range.end <= ordinary_frames
+pub spec fn is_ordinary(start: Int, end: Int) -> Bool {
+  -ordinary_frames <= start and end <= ordinary_frames
 }
 
 // The new rate is at most a million times as fast.

@@ -1,8 +1,9 @@
 // The tables that the commands print.
 import unicode { Align }
+import ./columns { Columns }
 import ./footage { Gauge }
 import ./instants { Instant }
-import ./ranges { Conversion, Range }
+import ./ranges { Conversion }
 import ./rates { Rate }
 import ./shots { OutPoint, Shot }
 import ./sums { Operation }
@@ -77,27 +78,27 @@ fn Sheet.text(self) -> Text {
 pub data ShotLayout { handles: Size, out_point: OutPoint, target: Rate?, gauge: Gauge }
 
 // Shows a shot's range, its length and its range with handles, and the same at the target rate if
-// there is one. The handles are added before converting, so that none of them is lost either.
+// there is one.
 pub fn shot_table(shot: Shot, layout: ShotLayout) -> Text {
-  padded = shot.range.with_handles(layout.handles)
-  var rows = range_rows(shot.name, shot.range, padded, layout), note = ""
+  own = columns.at_own_rate(shot.range, layout.handles, layout.out_point)
+  var rows = range_rows(shot.name, own, layout), note = ""
   if layout.target is some(rate) {
-    converted = shot.range.convert(rate)
-    rows.append(range_rows(shot.name, converted.range, padded.convert(rate).range, layout))
-    note = rounding_note(converted)
+    (converted, conversion) = columns.at_rate(shot.range, layout.handles, layout.out_point, rate)
+    rows.append(range_rows(shot.name, converted, layout))
+    note = rounding_note(conversion)
   }
 
   unicode.format_table(rows, [:left, :right, :right, :right, :right, :right]) + note
 }
 
-fn range_rows(name: Str, range: Range, padded: Range, layout: ShotLayout) -> List<List<Text>> {
-  (out, back) = (layout.out_point.heading, layout.out_point.frames_before_end)
-  columns = [range.start, range.end - back, range.length(), padded.start, padded.end - back]
+fn range_rows(name: Str, shown: Columns, layout: ShotLayout) -> List<List<Text>> {
+  out = layout.out_point.heading
+  cells = [shown.start, shown.out, shown.length, shown.handle_start, shown.handle_out]
   [
-    ["{name} at {range.rate}", "in", out, "length", "handle in", "handle {out}"],
-    titled("timecode", columns.map(frame => values.timecode_text(frame, range.rate))),
-    titled("frames", columns.map(frame => "{frame}")),
-    titled(layout.gauge.title, columns.map(frame => "{footage.footage_of(frame, layout.gauge)}")),
+    ["{name} at {shown.rate}", "in", out, "length", "handle in", "handle {out}"],
+    titled("timecode", cells.map(frame => values.timecode_text(frame, shown.rate))),
+    titled("frames", cells.map(frame => "{frame}")),
+    titled(layout.gauge.title, cells.map(frame => "{footage.footage_of(frame, layout.gauge)}")),
   ]
 }
 
