@@ -1,5 +1,6 @@
 // These tests run the real main on a simulated machine.
 import server/scenarios { CommandResult, run_command, write_file }
+import ./model { Film, Notation, Sheet, Speed }
 
 fn with_tool(scene: fn()) { scenarios.run(main, autostart: false, scene) }
 
@@ -169,12 +170,67 @@ test "shots says what's wrong with a line that isn't a shot" with scenarios {
   })
 }
 
-table Speed | written: Str | ticks_per_frame: Int {  // There are 1,200,000 ticks to a second.
-  film      | "24"         | 50_000
-  pal       | "25"         | 48_000
-  slow_film | "23.976"     | 50_050
-  ntsc      | "29.97df"    | 40_040
-  sound     | "48000"      | 25
+// The lines of a run that succeeds, with single spaces between the columns.
+fn printed_lines(arguments: Str, input: Str = "") -> List<Text> {
+  ran = run_command(arguments, input: input)
+  expect ran.exit_code == 0 and ran.stderr == ""
+  ran.stdout.lines().map(line => line.words().list().join(" "))
+}
+
+data DrawnValue { frame: i32, speed: Speed, notation: Notation }
+
+fn DrawnValue.ticks(self) -> Int { Int(@frame) * @speed.ticks_per_frame }
+
+// It's written with its own rate unless that's the one that --rate gives.
+fn DrawnValue.argument(self, default_speed: Speed, film: Film) -> Text {
+  rate = if @speed == default_speed { "" } else { "@{@speed.written}" }
+  "'{model.spelled(@frame, @notation, @speed, film)}{rate}'"
+}
+
+fn options(default_speed: Speed, to: Speed?, film: Film) -> Text {
+  target = if to is some(speed) { "--to {speed.written}" } else { "" }
+  "--rate {default_speed.written} --film {film.written} {target}"
+}
+
+test "convert prints what the model does" (
+  value: DrawnValue,
+  default_speed: Speed,
+  to: Speed?,
+  film: Film,
+) with scenarios {
+  var sheet = Sheet(film)
+  sheet.show_frame("value", value.frame, value.speed)
+  if to is some(speed) { sheet.show_time(value.ticks(), speed) }
+
+  with_tool(() => {
+    arguments = "convert {value.argument(default_speed, film)} {options(default_speed, to, film)}"
+    expect printed_lines(arguments) == sheet.lines()
+  })
+}
+
+test "add and subtract print what the model does" (
+  first: DrawnValue,
+  second: DrawnValue,
+  more: List<DrawnValue>,
+  default_speed: Speed,
+  to: Speed?,
+  film: Film,
+) with scenarios {
+  (command, symbol, sign) = each(("add", "+", 1), ("subtract", "-", -1))
+  var sheet = Sheet(film), ticks = first.ticks(), operands = first.argument(default_speed, film)
+  sheet.show_frame("", first.frame, first.speed)
+  for other in [second] + more {
+    sheet.show_frame(symbol, other.frame, other.speed)
+    ticks += sign * other.ticks()
+    operands.add(" {other.argument(default_speed, film)}")
+  }
+
+  sheet.show_time(ticks, first.speed)
+  if to is some(speed) { sheet.show_time(ticks, speed) }
+
+  with_tool(() => {
+    expect printed_lines("{command} {operands} {options(default_speed, to, film)}") == sheet.lines()
+  })
 }
 
 // The frames at `to` that overlap those from `first` to `last` at `from`, as a first and a last.

@@ -1,0 +1,90 @@
+// A slow, plain version of what the commands print. It counts time in ticks that divide every rate,
+// and shares no code with the program.
+
+const ticks_per_second = 1_200_000
+
+// `skipped` is how many labels are left out of a minute that isn't a tenth.
+pub table Speed | written: Str | ticks_per_frame: Int | labels: Int | digits: Int | skipped: Int {
+  film          | "24"         | 50_000               | 24          | 2           | 0
+  pal           | "25"         | 48_000               | 25          | 2           | 0
+  half_pal      | "12.5"       | 96_000               | 13          | 2           | 0
+  slow_film     | "23.976"     | 50_050               | 24          | 2           | 0
+  non_drop      | "29.97ndf"   | 40_040               | 30          | 2           | 0
+  drop          | "29.97df"    | 40_040               | 30          | 2           | 2
+  double_drop   | "59.94df"    | 20_020               | 60          | 2           | 4
+  fourfold_drop | "119.88df"   | 10_010               | 120         | 3           | 8
+  slides        | "2/3"        | 1_800_000            | 1           | 2           | 0
+  sound         | "48000"      | 25                   | 48_000      | 5           | 0
+}
+
+pub table Film | written: Str | foot: Int {
+  wide         | "35mm"       | 16
+  narrow       | "16mm"       | 40
+}
+
+pub type Notation = timecode | frames | footage
+
+pub fn spelled(frame: Int, notation: Notation, speed: Speed, film: Film) -> Text {
+  match notation {
+    :timecode => timecode(frame, speed)
+    :frames => "{frame}"
+    :footage => "{sign(frame)}{frame.abs() / film.foot}+{(frame.abs() % film.foot).zero_pad(2)}"
+  }
+}
+
+fn sign(number: Int) -> Str {
+  if number < 0 { "-" } else { "" }
+}
+
+// Walks through the day a minute at a time.
+fn timecode(frame: Int, speed: Speed) -> Text {
+  in_day = 24 * 60 * 60 * speed.labels - 24 * 54 * speed.skipped
+  var minute = 0, label = frame.floor_mod(in_day)
+  while label >= 60 * speed.labels {
+    label -= 60 * speed.labels
+    minute += 1
+    if minute % 10 != 0 { label += speed.skipped }
+  }
+
+  clock = [minute / 60, minute % 60, label / speed.labels].map(field => field.zero_pad(2)).join(":")
+  separator = if speed.skipped > 0 { ";" } else { ":" }
+  day = frame.floor_div(in_day)
+  suffix = if day == 0 { "" } else if day > 0 { "+{day}d" } else { "{day}d" }
+  "{clock}{separator}{(label % speed.labels).zero_pad(speed.digits)}{suffix}"
+}
+
+fn seconds(ticks: Int) -> Text {
+  millisecond = ticks_per_second / 1000
+  count = (ticks.abs() + millisecond / 2) / millisecond
+  "{sign(ticks.sign() * count)}{count / 1000}.{(count % 1000).zero_pad(3)}"
+}
+
+// How much of a frame these ticks are.
+fn fraction(ticks: Int, speed: Speed) -> Text {
+  common = ticks.gcd(speed.ticks_per_frame)
+  if ticks == 0 { "0" } else { "{ticks / common}/{speed.ticks_per_frame / common}" }
+}
+
+// What convert, add and subtract print, with single spaces between the columns.
+pub type Sheet { film: Film, rows: List<Text> = [], notes: List<Text> = [] }
+
+pub fn Sheet.new(film: Film) -> Sheet {
+  Sheet { film, rows: ["rate timecode frame {film.written} seconds"] }
+}
+
+pub fn Sheet.show_frame(edit self, title: Str, frame: Int, speed: Speed) {
+  cells = Notation.all.map(notation => spelled(frame, notation, speed, @film)).join(" ")
+  @rows.push("{title} {speed.written} {cells} {seconds(frame * speed.ticks_per_frame)}".trim())
+}
+
+pub fn Sheet.show_time(edit self, ticks: Int, speed: Speed) {
+  (frame, past) = (ticks.floor_div(speed.ticks_per_frame), ticks.floor_mod(speed.ticks_per_frame))
+  if past == 0 { return @show_frame("equals", frame, speed) }
+
+  @show_frame("between", frame, speed)
+  @show_frame("and", frame + 1, speed)
+  way = "{fraction(past, speed)} of the way from frame {frame} to {frame + 1}"
+  @notes.push("At {speed.written} it lands {way}.")
+}
+
+pub fn Sheet.lines(self) -> List<Text> { @rows + @notes }
