@@ -1,6 +1,6 @@
 // These tests run the real main on a simulated machine.
 import server/scenarios { CommandResult, run_command, write_file }
-import ./model { Film, Notation, Sheet, Speed }
+import ./model { Film, Notation, Sheet, Shot, Speed }
 
 fn with_tool(scene: fn()) { scenarios.run(main, autostart: false, scene) }
 
@@ -181,10 +181,13 @@ data DrawnValue { frame: i32, speed: Speed, notation: Notation }
 
 fn DrawnValue.ticks(self) -> Int { Int(@frame) * @speed.ticks_per_frame }
 
-// It's written with its own rate unless that's the one that --rate gives.
 fn DrawnValue.argument(self, default_speed: Speed, film: Film) -> Text {
-  rate = if @speed == default_speed { "" } else { "@{@speed.written}" }
-  "'{model.spelled(@frame, @notation, @speed, film)}{rate}'"
+  "'{model.spelled(@frame, @notation, @speed, film)}{rate_suffix(@speed, default_speed)}'"
+}
+
+// A value is written with its own rate unless that's the one that --rate gives.
+fn rate_suffix(speed: Speed, default_speed: Speed) -> Text {
+  if speed == default_speed { "" } else { "@{speed.written}" }
 }
 
 fn options(default_speed: Speed, to: Speed?, film: Film) -> Text {
@@ -233,33 +236,34 @@ test "add and subtract print what the model does" (
   })
 }
 
-// The frames at `to` that overlap those from `first` to `last` at `from`, as a first and a last.
-fn overlapping(first: Int, last: Int, from: Speed, to: Speed) -> (Int, Int) {
-  first_tick = first * from.ticks_per_frame
-  last_tick = (last + 1) * from.ticks_per_frame - 1
-  (first_tick.floor_div(to.ticks_per_frame), last_tick.floor_div(to.ticks_per_frame))
-}
+data DrawnShot { start: DrawnValue, more_frames: u16, out_notation: Notation }
 
-test "a shot's printed frames are those that overlap it and its handles" (
-  start: i32,
-  more_frames: u16,
+test "shots prints what the model does" (
+  first: DrawnShot,
+  more: List<DrawnShot>,
   handles: u8,
-  from: Speed,
-  to: Speed,
   is_inclusive: Bool,
+  default_speed: Speed,
+  to: Speed?,
+  film: Film,
 ) with scenarios {
-  (first, last) = (Int(start), Int(start) + more_frames)
-  (flag, past) = if is_inclusive { ("--inclusive", 0) } else { ("", 1) }
-  expected = [from, to].map(speed => {
-    (a, b) = overlapping(first, last, from, speed)
-    (c, d) = overlapping(first - handles, last + handles, from, speed)
-    "frames {a} {b + past} {b - a + 1} {c} {d + past}"
-  })
+  var input = "", expected = List<Text>()
+  for number, drawn in [first] + more {
+    DrawnValue { frame, speed, notation } = drawn.start
+    last = Int(frame) + drawn.more_frames
+    shot = Shot { first: frame, last, speed, handles, is_inclusive, film }
+    rate = rate_suffix(speed, default_speed)
+    in_text = model.spelled(frame, notation, speed, film)
+    out_text = model.spelled(shot.out_point(last), drawn.out_notation, speed, film)
+    input.add("sh{number} {in_text}{rate} {out_text}{rate}\n")
+
+    if number > 0 { expected.push("") }
+    expected.append(shot.lines("sh{number}", to))
+  }
 
   with_tool(() => {
-    arguments = "shots -r {from.written} -t {to.written} --handles {handles} {flag}"
-    output = run_command(arguments, input: "a {first} {last + past}").stdout
-    rows = output.lines().map(line => line.words().list().join(" "))
-    expect rows.filter(row => row.starts_with("frames")) == expected
+    flag = if is_inclusive { "--inclusive" } else { "" }
+    arguments = "shots --handles {handles} {flag} {options(default_speed, to, film)}"
+    expect printed_lines(arguments, input) == expected
   })
 }

@@ -88,3 +88,48 @@ pub fn Sheet.show_time(edit self, ticks: Int, speed: Speed) {
 }
 
 pub fn Sheet.lines(self) -> List<Text> { @rows + @notes }
+
+// A shot's first and last frames, and what the command line says about it.
+pub data Shot { first: Int, last: Int, speed: Speed, handles: Int, is_inclusive: Bool, film: Film }
+
+pub fn Shot.out_point(self, last: Int) -> Int {
+  if @is_inclusive { last } else { last + 1 }
+}
+
+// The first and last frames at `to` that overlap the shot with this many spare frames.
+fn Shot.overlapping(self, spare: Int, to: Speed) -> (Int, Int) {
+  first_tick = (@first - spare) * @speed.ticks_per_frame
+  last_tick = (@last + spare + 1) * @speed.ticks_per_frame - 1
+  (first_tick.floor_div(to.ticks_per_frame), last_tick.floor_div(to.ticks_per_frame))
+}
+
+fn Shot.rows(self, name: Str, speed: Speed) -> List<Text> {
+  (first, last) = @overlapping(0, speed)
+  (first_spare, last_spare) = @overlapping(@handles, speed)
+  cells = [first, @out_point(last), last - first + 1, first_spare, @out_point(last_spare)]
+  out = if @is_inclusive { "last" } else { "out" }
+  var rows: List<Text> = ["{name} at {speed.written} in {out} length handle in handle {out}"]
+  for notation in Notation.all {
+    title = if notation is :footage { @film.written } else { notation.name }
+    rows.push("{title} {cells.map(frame => spelled(frame, notation, speed, @film)).join(" ")}")
+  }
+
+  rows
+}
+
+// What shots prints for it, with single spaces between the columns.
+pub fn Shot.lines(self, name: Str, to: Speed?) -> List<Text> {
+  speed = to else return @rows(name, @speed)
+  var lines = @rows(name, @speed) + @rows(name, speed)
+  (first, last) = @overlapping(0, speed)
+  before = @first * @speed.ticks_per_frame - first * speed.ticks_per_frame
+  after = (last + 1) * speed.ticks_per_frame - (@last + 1) * @speed.ticks_per_frame
+  if before > 0 or after > 0 {
+    (head, tail) = (fraction(before, speed), fraction(after, speed))
+    lines.push(
+      "Rounding outward at {speed.written} adds {head} of a frame before the shot and {tail} after it."
+    )
+  }
+
+  lines
+}
