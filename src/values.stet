@@ -1,4 +1,6 @@
 // The ways that people write a frame: 01:02:03;04, 1001 or 90+08, each with a rate after an @.
+part proofs/reading_back
+
 import ./footage { Footage, Gauge }
 import ./frames { Frame, TooManyFrames }
 import ./labels { Hour, Label, Sixtieth }
@@ -58,12 +60,19 @@ fn timecode_rate(text: Str, written: WrittenRate) -> Rate {
 // The frame's label, and after it the day unless that's the first, as in 00:00:01:00+1d.
 pub fn timecode_text(frame: Frame, rate: Rate) -> Text {
   Timecode { day, label } = timecodes.timecode_of(frame, rate)
+  label_text(label, rate) + day_text(day)
+}
 
+fn label_text(label: Label, rate: Rate) -> Text {
   clock = "{label.hours.zero_pad(2)}:{label.minutes.zero_pad(2)}:{label.seconds.zero_pad(2)}"
   separator = if rate.is_drop_frame { ";" } else { ":" }
-  frame_digits = max("{labels.per_second(rate) - 1}".size, 2)
-  day_suffix = if day > 0 { "+{day}d" } else if day < 0 { "{day}d" } else { "" }
-  "{clock}{separator}{label.frames.zero_pad(frame_digits)}{day_suffix}"
+  "{clock}{separator}{label.frames.zero_pad(frame_digits(rate))}"
+}
+
+fn frame_digits(rate: Rate) -> Int { max("{labels.per_second(rate) - 1}".size, 2) }
+
+fn day_text(day: Int) -> Text {
+  if day > 0 { "+{day}d" } else if day < 0 { "{day}d" } else { "" }
 }
 
 const signs = ascii_set("+-")

@@ -1,0 +1,69 @@
+// Why what's printed reads back as the same frame.
+part of values
+
+pub proof fn a_frame_number_reads_back(frame: Frame, written: WrittenRate, gauge: Gauge) {
+  claim parse("{frame}", Defaults { rate: written, gauge }) == Value { frame, rate: written.rate }
+
+  number_reads_back(frame.abs(), 0)
+}
+
+pub proof fn footage_reads_back(frame: Frame, written: WrittenRate, gauge: Gauge) {
+  claim parse(footage.footage_of(frame, gauge).text(), Defaults { rate: written, gauge })
+    == Value { frame, rate: written.rate }
+
+  length = footage.footage_of(frame, gauge)
+  number_reads_back(length.feet, 0)
+  number_reads_back(length.frames, 2)
+}
+
+pub proof fn a_timecode_reads_back(frame: Frame, written: WrittenRate, gauge: Gauge) {
+  claim parse(timecode_text(frame, written.rate), Defaults { rate: written, gauge })
+    == Value { frame, rate: written.rate }
+
+  rate = written.rate
+  Timecode { day, label } = timecodes.timecode_of(frame, rate)
+  a_label_reads_back(label, rate)
+  a_day_reads_back(day)
+  (front, back) = (label_text(label, rate), day_text(day))
+  text = timecode_text(frame, rate)
+  prove text == front + back
+  prove not text.has('@')
+  prove is_timecode(text)
+  prove text.has(';') == rate.is_drop_frame
+  prove (text.find_in(signs) else text.size) == front.size
+  prove parse_timecode(text, rate) == frame
+}
+
+proof fn a_label_reads_back(label: Label, rate: Rate) {
+  spec text = label_text(label, rate)
+  claim parse_label(text) == label
+  claim every byte in text { byte is '0'..='9' | ':' | ';' }
+  claim text.has(':') and text.has(';') == rate.is_drop_frame
+
+  number_reads_back(label.hours, 2)
+  number_reads_back(label.minutes, 2)
+  number_reads_back(label.seconds, 2)
+  number_reads_back(label.frames, frame_digits(rate))
+  (hours, minutes) = (label.hours.zero_pad(2), label.minutes.zero_pad(2))
+  (seconds, frames) = (label.seconds.zero_pad(2), label.frames.zero_pad(frame_digits(rate)))
+  splits_into_fields(text, hours, minutes, seconds, frames)
+}
+
+proof fn splits_into_fields(text: Str, a: Str, b: Str, c: Str, d: Str) {
+  require is_number(a), is_number(b), is_number(c), is_number(d)
+  require text == a + ":" + b + ":" + c + ":" + d or text == a + ":" + b + ":" + c + ";" + d
+  claim text.split_in(separators) == [a, b, c, d]
+}
+
+spec fn is_number(field: [u8]) -> Bool {
+  every byte in field { byte is '0'..='9' }
+}
+
+proof fn a_day_reads_back(day: Frame) {
+  spec text = day_text(day)
+  claim parse_day(text) == day
+  claim text.is_empty() or text[0] is '+' | '-'
+  claim every byte in text { byte is '0'..='9' | '+' | '-' | 'd' }
+
+  number_reads_back(day.abs(), 0)
+}
