@@ -4,7 +4,7 @@ part proofs/reading_back
 import ./footage { Footage, Gauge }
 import ./frames { Frame, TooManyFrames }
 import ./labels { Hour, Label, Sixtieth }
-import ./rates { Rate, WrittenRate }
+import ./rates { Rate, WrittenRate, is_same_speed }
 import ./timecodes { Timecode }
 
 // A frame at a rate. It stands for a moment or a length, which is the moment that long after
@@ -28,6 +28,21 @@ pub ValueError is Shown {
 }
 
 pub fn parse(text: Str, defaults: Defaults) -> Value {
+  // A value runs at the speed after its @, and only otherwise at the default one.
+  claim if succeeds {
+    match text.cut('@').1 {
+      some(name) => is_same_speed(result.rate, rates.parse(name).rate)
+      none => defaults.rate is some(written) and is_same_speed(result.rate, written.rate)
+    }
+  }
+
+  // However a timecode is spelled, its label is one that its rate has.
+  claim if succeeds and is_timecode(text.cut('@').0) {
+    body = text.cut('@').0
+    label = parse_label(body[..body.find_in(signs) else body.size])
+    labels.exists(label, result.rate) and if body.has(';') { result.rate.is_drop_frame }
+  }
+
   (body, own_rate) = text.cut('@')
   written = if own_rate is some(name) {
     rates.parse(name)

@@ -8,17 +8,21 @@ fn read(text: Str) -> Text {
 }
 
 test read {
-  "01:02:03;04@29.97"   => "111582 at 29.97df"
-  "01:02:03:04@29.97df" => "111582 at 29.97df"
-  "1;02;03;04@29.97"    => "111582 at 29.97df"
-  "01:02:03:04@29.97"   => "111694 at 29.97ndf"
-  "00:01:00:00@29.97"   => "1800 at 29.97ndf"
-  "00:00:01:00+1d@24"   => "2073624 at 24"
-  "23:59:59:23-1d@24"   => "-1 at 24"
-  "1001@24"             => "1001 at 24"
-  "-12@25"              => "-12 at 25"
-  "90+08@24"            => "1448 at 24"
-  "-0+01@24"            => "-1 at 24"
+  "01:02:03;04@29.97"       => "111582 at 29.97df"
+  "01:02:03:04@29.97df"     => "111582 at 29.97df"
+  "1;02;03;04@29.97"        => "111582 at 29.97df"
+  "01:02:03:04@29.97"       => "111694 at 29.97ndf"
+  "01:02;03:04@29.97"       => "111582 at 29.97df"
+  "001:002:003:004@29.97df" => "111582 at 29.97df"
+  "00:01:00:00@29.97"       => "1800 at 29.97ndf"
+  "00:00:01:00+1d@24"       => "2073624 at 24"
+  "23:59:59:23-1d@24"       => "-1 at 24"
+  "1001@24"                 => "1001 at 24"
+  "-12@25"                  => "-12 at 25"
+  "90+08@24"                => "1448 at 24"
+  "0090+8@24"               => "1448 at 24"
+  "0007@24"                 => "7 at 24"
+  "-0+01@24"                => "-1 at 24"
 }
 
 fn timecode(text: Str) -> Text {
@@ -49,6 +53,27 @@ test "a skipped label is refused however it's written" {
   ) fails LabelError.skipped(_)
 }
 
+test "of the labels around each minute's start, just the skipped ones are refused" {
+  (rate, first_kept) = each(("29.97", 2), ("59.94", 4), ("119.88", 8))
+  for minute in 0..24 * 60 {
+    (hours, minutes) = (minute / 60, minute % 60)
+    for frame in 0..=first_kept {
+      expect read("{hours}:{minutes}:0:{frame}@{rate}") succeeds
+      expect read("{hours}:{minutes}:1;{frame}@{rate}") succeeds
+      for text in [
+        "{hours};{minutes}:0:{frame}@{rate}",
+        "{hours}:{minutes}:0:{frame}-1d@{rate}df",
+      ] {
+        if minutes % 10 != 0 and frame < first_kept {
+          expect read(text) fails LabelError.skipped(_)
+        } else {
+          expect read(text) succeeds
+        }
+      }
+    }
+  }
+}
+
 test "each other mistake is refused with its reason" {
   expect read("1001") fails ValueError.no_rate
   expect read("24:00:00:00@24") fails ValueError.bad_hours
@@ -60,6 +85,7 @@ test "each other mistake is refused with its reason" {
   expect read("1+16@24") fails PastEndOfFoot { .. }
   expect read(each("1000000000000000001@24", "99999999999999999999@24")) fails TooManyFrames {}
   expect read("00:00:00:00+9223372036854775807d@24") fails TooManyFrames {}
+  expect read("00:00:00:9223372036854775807@24") fails TooManyFrames {}
 }
 
 test "what's in none of the notations is refused" {
