@@ -1,4 +1,6 @@
 // The command line, and all input and output.
+must only panic explicitly
+
 import cli
 import io
 import system
@@ -84,6 +86,8 @@ fn sum(first: Str, operation: Operation, others: [Text], defaults: Defaults, tar
 
 // Reports every bad line. If there's one it prints no shots, since a part could pass for the whole.
 fn list_shots(file: cli.FileOrDash?, defaults: Defaults, layout: ShotLayout) {
+  claim before print(_) { add_shot never failed }
+
   var output = "", line_number = 0, bad_lines = 0
   io.reader_or_stdin(file?.path()).each_line(line => {
     line_number += 1
