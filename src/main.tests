@@ -43,6 +43,16 @@ test "--to shows the frame that a value lands on, or the two that it lands betwe
   })
 }
 
+test "a bare 29.97 after --to is non-drop, even for a drop-frame value" with scenarios {
+  with_tool(() => {
+    expect run_command("convert '00:01:00;02' -r 29.97 --to 29.97") == prints("""
+              rate      timecode     frame    35mm  seconds
+      value   29.97df   00:01:00;02   1800  112+08   60.060
+      equals  29.97ndf  00:01:00:00   1800  112+08   60.060
+      """)
+  })
+}
+
 test "add counts frames, and so steps over skipped labels" with scenarios {
   with_tool(() => {
     expect run_command("add '00:00:59;29' 1 -r 29.97") == prints("""
@@ -103,6 +113,8 @@ test "a bad command line exits with 2" with scenarios {
   with_tool(() => {
     expect run_command("convert 1 --rate 30df")
       == refuses(2, "--rate 30df: drop-frame timecode only exists at 29.97, 59.94 and 119.88")
+    expect run_command("convert 1@24 --to 0")
+      == refuses(2, "--to 0: a rate's numbers have to be from 1 to 4294967295")
     expect run_command("convert 1@24 --film 70mm")
       == refuses(2, "--film has to be one of 35mm, 16mm (see --help)")
   })
@@ -166,6 +178,17 @@ test "shots says what's wrong with a line that isn't a shot" with scenarios {
       timecode: line 2: expected a one-word name, an in point and an out point
       timecode: line 3: the line isn't UTF-8
       timecode: 3 bad lines, so no shots were printed
+      """)
+  })
+}
+
+test "a shot is refused if its handles or its new frames can't be counted" with scenarios {
+  with_tool(() => {
+    input = "a 0 10\nb 999999999999999990 999999999999999999\n"
+    flags = each("--handles 2", "--handles 0 --to 25")
+    expect run_command("shots -r 24 {flags}", input: input) == refuses(1, """
+      line 2: that's more than 10^18 frames, which is too many to count
+      timecode: 1 bad line, so no shots were printed
       """)
   })
 }

@@ -12,6 +12,8 @@ test read {
   "a 1700 00:01:00;02", :exclusive                         => "a 1700..1800 at 29.97df"
   "a 23:59:59:00@1 00:00:01:00+1d@1", :exclusive           => "a 86399..86401 at 1"
   "a 10@24 20@48/2", :exclusive                            => "a 10..20 at 24"
+  "a 10@29.97df 1+04", :exclusive                          => "a 10..20 at 29.97df"
+  "a 10 1+04@29.97df", :exclusive                          => "a 10..20 at 29.97ndf"
   "  ", :exclusive                                         => "no shot"
   "#a 10 20", :exclusive                                   => "no shot"
 }
@@ -28,7 +30,7 @@ test "a shot's two ends have to be at one rate" {
 }
 
 test "a line that isn't a shot is refused" {
-  expect read(each("a", "10 20", "a 10 20 24")) fails ShotError.not_three_words
+  expect read(each("a", "10 20", "a 10 #20", "a 10 20 24")) fails ShotError.not_three_words
   expect read("a 00:01:00;00 00:02:00;02") fails ShotError.bad_value(_)
   expect read([0xff]) fails ShotError.not_utf8
 }
