@@ -111,8 +111,9 @@ pub proof fn a_label_reads_back(label: Label, rate: Rate) {
   require exists(label, rate)
   claim label_of(frame_of(label, rate), rate) == label
 
-  // Both labels name the same frame, so neither can be the later one.
   back = label_of(frame_of(label, rate), rate)
+
+  // Both labels name the same frame, so neither can be the later one.
   later_labels_name_later_frames(label, back, rate)
   later_labels_name_later_frames(back, label, rate)
 }

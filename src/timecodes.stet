@@ -51,6 +51,8 @@ pub proof fn later_timecodes_name_later_frames(a: Timecode, b: Timecode, rate: R
 
   if exists(a.label, rate) and exists(b.label, rate) {
     labels.later_labels_name_later_frames(a.label, b.label, rate)
+
+    // An earlier day has ended by the time that a later one begins.
     if a.day < b.day { mul_monotonic(a.day + 1, b.day, frames_in_day(rate)) }
   }
 }

@@ -7,13 +7,14 @@ proof fn reducing_gives_lowest_terms(a: Term, b: Term) {
   claim 1 <= a / common <= a and 1 <= b / common <= b
   claim (a / common).gcd(b / common) == 1
 
-  prove a == a / common * common and b == b / common * common
   left = (a / common).gcd(b / common)
-  prove a / common == a / common / left * left and b / common == b / common / left * left
+
+  // If a factor were left, `left * common` would be a greater common divisor.
   division_is_unique(a, left * common, a / common / left, 0)
+
+  // It divides b too.
   division_is_unique(b, left * common, b / common / left, 0)
   prove 0 < left * common <= a
-  prove common % (left * common) == 0
 }
 
 proof fn lowest_terms_are_unique(a: Term, b: Term, c: Term, d: Term) {
@@ -43,8 +44,4 @@ spec fn scale(a: Size, b: Size, c: Int, d: Int) -> Int {
 proof fn euclid_keeps_lowest_terms(a: Size, b: Size) {
   require b > 0, a.gcd(b) == 1
   claim b.gcd(a % b) == 1
-
-  common = b.gcd(a % b)
-  prove b == b / common * common and a % b == a % b / common * common
-  division_is_unique(a, common, a / b * (b / common) + a % b / common, 0)
 }

@@ -27,7 +27,6 @@ pub proof fn a_timecode_reads_back(frame: Frame, written: WrittenRate, gauge: Ga
   (front, back) = (label_text(label, rate), day_text(day))
   text = timecode_text(frame, rate)
   prove text == front + back
-  prove not text.has('@')
   prove is_timecode(text)
   prove text.has(';') == rate.is_drop_frame
   prove (text.find_in(signs) else text.size) == front.size
