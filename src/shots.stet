@@ -45,7 +45,15 @@ pub fn parse_line(line: [u8], defaults: Defaults, out_point: OutPoint) -> Shot? 
       and shot.range == parse_range(in_text, out_text, defaults, out_point)
   }
 
-  // No other line is passed over.
+  // Three words that make a range are accepted.
+  claim if line.utf8() is some(text) and text.words().list() is [name, in_text, out_text] {
+    has_comment = name.starts_with("#") or in_text.starts_with("#") or out_text.starts_with("#")
+    if not has_comment and parse_range(in_text, out_text, defaults, out_point) returns _ {
+      succeeds and result is not none
+    }
+  }
+
+  // Only a blank line or a comment is passed over.
   claim if succeeds and result is none {
     line.utf8() is some(text) and if text.words().list() is [first, ..] { first.starts_with("#") }
   }

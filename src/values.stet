@@ -130,7 +130,7 @@ fn parse_signed(text: Str) -> Int {
 }
 
 fn parse_count(text: Str) -> Int {
-  claim if succeeds { result >= 0 }
+  claim if succeeds { result >= 0 and result == value_of_digits(text, 10) }
 
   if not rates.is_digits(text) { fail ValueError.malformed }
   text.parse_digits(10) else fail TooManyFrames {}
