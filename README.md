@@ -58,20 +58,55 @@ It exits with 1 for a bad value or shot, 2 for a bad command line or a file that
 3 if its output was lost. NOTES.md has the finer rules.
 
 ## What's proved
-These hold for every rate and every frame. They're about the numbers, between reading and printing.
-- Every frame of a day has exactly one label, every label names exactly one frame, and later labels
-  name later frames.
-- The labels that drop-frame skips are refused and never produced, and no others are skipped.
-- A drop-frame label is within 0.15 seconds of the clock all day.
-- A frame's feet and frames convert back to that frame.
-- Each addition or subtraction is exact, and so is the point where a time lands among a rate's frames.
-- A range that's converted to another rate covers all of the original, and wouldn't with one frame
-  less at either end.
-- Handles add exactly the frames that were asked for, at both ends.
-- Neither of those two is refused for up to 10^11 frames and a new rate up to a million times as fast.
+These hold for every rate and every frame, up to the 10^18 frames that can be counted.
+
+**Labels**
+- Every frame has exactly one day and label, every label on every day names exactly one frame, and
+  later ones name later frames, across midnight too. Frame 0 is 00:00:00:00.
+- The labels that drop-frame skips are never produced, and are refused on every day and with any
+  separators. No others are skipped.
+- A drop-frame label is within 0.15 seconds of the clock all through the first day.
+
+**Values and rates**
+- A foot is 16 frames of 35 mm or 40 of 16 mm, and a film length names the frame that many feet and
+  frames from 0.
+- A timecode, a frame number or a film length that's printed reads back as the same frame, given the
+  same rate and film. Reading back the name of the rate is only tested.
+- A value runs at the speed after its `@`, or else at the default one.
+- A rate is kept in lowest terms, and two count as one speed exactly when their ratios are equal.
+
+**Sums and changes of rate**
+- A total is exactly the first value with each of the others added, or each taken away, at any mix
+  of rates.
+- The point where a time lands among a rate's frames is exact.
+- A time's milliseconds, which the seconds column shows, are the nearest ones.
+
+**Shots**
+- A shot's range is the in and out points on its line, with or without `--inclusive`, at the speed
+  of both. A line of three words is accepted if its points are at one rate and hold a frame or more.
+- Only a blank line or a comment is passed over, and no shots are printed if any line is bad.
+- At the shot's own rate, the five numbers in its table are the points that were written, the length
+  between them, and those points with exactly the handles that were asked for.
+- At another rate, the range covers all of the shot, the range with handles covers the shot and all
+  of its handles, and neither would with one frame less at either end.
+- Those numbers are never refused if the shot and its handles are within 10^11 frames of frame 0,
+  and the new rate is at most a million times as fast.
+
+No sum, division or index in the program's own code can overflow or fail, apart from its counts of
+lines.
+
+## What's checked on every call
+The fractions that say where a moment lands, and what rounding outward adds, are exact. That proof
+relies on a check as each is reduced, since the library's greatest common divisor isn't proved. The
+program would stop before it printed a wrong one. That they're in lowest terms is only tested.
 
 ## What's only tested
-Reading and printing text is only tested, including that what's printed reads back as the same
-frame. So are the ratios behind names such as 29.97, the frames in a foot, the wrap at midnight,
-the rounding of the seconds column, and how the commands put the proved steps together. The tests
-compare sums and shots with a plain count of ticks, and a whole day's labels with a counter.
+- What the text means: the order of a timecode's fields, the sign of its day, the names of rates and
+  the ratios behind those such as 29.97, and which mistakes are refused with which message.
+- That each option reaches the proved step that it's for, and the exit codes.
+- The tables: which number or fraction goes where, which rows and notes appear, and the decimal
+  point in the seconds column.
+
+The tests compare every word that `convert`, `add`, `subtract` and `shots` print with a plain model
+(src/model.tests), for drawn values in every notation, at ten rates and on both films. They also
+compare a whole day's labels with a counter. test/run.sh runs the built program on long inputs.
