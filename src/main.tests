@@ -138,6 +138,15 @@ test "shots shows each shot's range, its length and its range with handles" with
   })
 }
 
+test "a comment ends with its line, in a list whose lines end with a lone CR" with scenarios {
+  with_tool(() => {
+    expect run_command("shots -r 24", input: "# Reel 1\ra 0 10\rb 10 20\r")
+      == run_command("shots -r 24", input: "a 0 10\nb 10 20\n")
+    expect run_command("shots -r 24", input: "a 0 10 # retake\rb 10 20\r")
+      == run_command("shots -r 24", input: "a 0 10\nb 10 20\n")
+  })
+}
+
 test "shots --to rounds outward, and says by how much" with scenarios {
   with_tool(() => {
     arguments = "shots - -r 24 --to 25 --inclusive --handles 2 --film 16mm"
