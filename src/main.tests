@@ -299,3 +299,50 @@ test "shots prints what the model does" (
     expect printed_lines(arguments, input) == expected
   })
 }
+
+// Unicode's line breaks.
+table LineEnding      | characters: Str {
+  lf                  | "\n"
+  cr_lf               | "\r\n"
+  cr                  | "\r"
+  vertical_tab        | "\u{b}"
+  form_feed           | "\u{c}"
+  next_line           | "\u{85}"
+  line_separator      | "\u{2028}"
+  paragraph_separator | "\u{2029}"
+}
+
+// A blank line is a space, so that the endings on its two sides can't join into one CR LF.
+table LineKind | is_shot: Bool | is_bad: Bool | template: Str {
+  shot         | true          | false        | "NAME 0 10"
+  noted_shot   | true          | false        | "NAME 0 10 # retake"
+  cut_shot     | false         | false        | "#NAME 0 10"
+  heading      | false         | false        | "# Reel 1"
+  blank        | false         | false        | " "
+  bad          | false         | true         | "NAME 0 # to come"
+}
+
+data DrawnLine { kind: LineKind, ending: LineEnding }
+
+test "each shot is printed, or each bad line is reported, however the lines end" (
+  lines: List<DrawnLine>,
+) with scenarios {
+  var input = "", names = List<Text>(), bad_lines = List<Text>()
+  for index, line in lines {
+    input.add(line.kind.template.replace("NAME", "sh{index}") + line.ending.characters)
+    if line.kind.is_shot { names.push("sh{index}") }
+    if line.kind.is_bad { bad_lines.push("timecode: line {index + 1}") }
+  }
+
+  with_tool(() => {
+    ran = run_command("shots -r 24", input: input)
+    expect text_before(" at 24", ran.stdout) == if bad_lines.is_empty() { names } else { [] }
+    expect text_before(": expected", ran.stderr) == bad_lines
+    expect ran.exit_code == if bad_lines.is_empty() { 0 } else { 1 }
+  })
+}
+
+// What comes before the marker, in each line that has it.
+fn text_before(marker: Str, printed: Str) -> List<Text> {
+  printed.lines().filter(line => line.contains(marker)).map(line => "{line.cut_text(marker).0}")
+}
