@@ -89,11 +89,13 @@ fn list_shots(file: cli.FileOrDash?, defaults: Defaults, layout: ShotLayout) {
   claim before print(_) { add_shot never failed }
 
   var output = "", line_number = 0, bad_lines = 0
-  io.reader_or_stdin(file?.path()).each_line(line => {
-    line_number += 1
-    add_shot(edit output, line, defaults, layout) catch e {
-      warn("line {line_number}: {e}")
-      bad_lines += 1
+  io.reader_or_stdin(file?.path()).each_line(piece => {
+    for line in shots.lines_in(piece) {
+      line_number += 1
+      add_shot(edit output, line, defaults, layout) catch e {
+        warn("line {line_number}: {e}")
+        bad_lines += 1
+      }
     }
   }) catch e {
     fail Failure.unreadable("{e}")

@@ -35,6 +35,17 @@ pub ShotError is Shown {
   }
 }
 
+// Unicode's line breaks, apart from LF and CR LF.
+const other_line_breaks: List<Text> = ["\r", "\u{b}", "\u{c}", "\u{85}", "\u{2028}", "\u{2029}"]
+
+// The lines between one LF or CR LF and the next. There's more than one if the list has other line
+// breaks, such as an old Mac's lone CR, and a comment mustn't run on past those.
+pub fn lines_in(piece: [u8]) -> List<List<u8>> {
+  var bytes = copy piece
+  for line_break in other_line_breaks { bytes = bytes.replace(line_break, "\n") }
+  bytes.split('\n').map(line => copy line)
+}
+
 // Returns none for a line that's blank or only a comment. A word that begins with # starts a
 // comment.
 pub fn parse_line(line: [u8], defaults: Defaults, out_point: OutPoint) -> Shot? {
