@@ -147,6 +147,15 @@ test "a comment ends with its line, in a list whose lines end with a lone CR" wi
   })
 }
 
+test "lists that each begin with a byte-order mark can be joined" with scenarios {
+  with_tool(() => {
+    expect run_command("shots -r 24", input: "\u{feff}a 0 10\n\u{feff}#cut 10 20\n")
+      == run_command("shots -r 24", input: "a 0 10\n")
+    expect run_command("shots -r 24", input: "\u{feff}a 0 10\n\u{feff}# The last reel\n")
+      == run_command("shots -r 24", input: "a 0 10\n")
+  })
+}
+
 test "shots --to rounds outward, and says by how much" with scenarios {
   with_tool(() => {
     arguments = "shots - -r 24 --to 25 --inclusive --handles 2 --film 16mm"
