@@ -331,13 +331,17 @@ table LineKind | is_shot: Bool | is_bad: Bool | template: Str {
   bad          | false         | true         | "NAME 0 # to come"
 }
 
-data DrawnLine { kind: LineKind, ending: LineEnding }
+// Where lists are joined, any line may begin with a file's byte-order mark. An empty file adds one.
+data DrawnLine { marks: MarkCount, kind: LineKind, ending: LineEnding }
 
-test "each shot is printed, or each bad line is reported, however the lines end" (
+type MarkCount = Int where 0 <= it <= 2
+
+test "each shot is printed, or each bad line is reported, however the lines were saved" (
   lines: List<DrawnLine>,
 ) with scenarios {
   var input = "", names = List<Text>(), bad_lines = List<Text>()
   for index, line in lines {
+    input.add("\u{feff}".repeat(line.marks))
     input.add(line.kind.template.replace("NAME", "sh{index}") + line.ending.characters)
     if line.kind.is_shot { names.push("sh{index}") }
     if line.kind.is_bad { bad_lines.push("timecode: line {index + 1}") }
