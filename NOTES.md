@@ -38,6 +38,7 @@ SPEC.md doesn't settle these. Each says what the program does until the owner de
   1,800 frames is 00:01:00;02, and a negative total wraps to the day before.
 - The seconds column is the only rounded number. It's to the nearest millisecond.
 - A shot list's lines may end with LF, CR LF, a lone CR or any other Unicode line break.
+- A byte-order mark at the start of any line is ignored, so lists can be joined with `cat`.
 - A shot's line is exactly three words. A word that begins with # starts a comment.
 - A shot's two ends have to run at the same speed. If both are timecodes, both or neither have to be
   drop-frame. The shot is numbered as its timecodes are, or else as its in point is.

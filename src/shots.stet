@@ -43,7 +43,14 @@ const other_line_breaks: List<Text> = ["\r", "\u{b}", "\u{c}", "\u{85}", "\u{202
 pub fn lines_in(piece: [u8]) -> List<List<u8>> {
   var bytes = copy piece
   for line_break in other_line_breaks { bytes = bytes.replace(line_break, "\n") }
-  bytes.split('\n').map(line => copy line)
+  bytes.split('\n').map(line => copy without_byte_order_marks(line))
+}
+
+// A file may begin with one, so where lists have been joined, so may any line.
+fn without_byte_order_marks(line: [u8]) -> [u8] {
+  var rest = line
+  while rest.strip_prefix("\u{feff}") is some(after) { rest = after }
+  rest
 }
 
 // Returns none for a line that's blank or only a comment. A word that begins with # starts a
