@@ -14,6 +14,7 @@ test ratio {
   "23.98"      => (24000, 1001)
   "29.97"      => (30000, 1001)
   "29.970"     => (30000, 1001)
+  "029.97"     => (30000, 1001)
   "47.952"     => (48000, 1001)
   "47.95"      => (48000, 1001)
   "59.94"      => (60000, 1001)
