@@ -114,3 +114,22 @@ test "whatever is printed reads back, at any rate" (
 test "whatever is printed reads back, in drop-frame" (frame: Frame, gauge: Gauge) {
   expect_to_read_back(frame, rates.parse(each("29.97df", "59.94df", "119.88df")).rate, gauge)
 }
+
+// Each _ is the start of a number.
+table Spelling | template: Str {
+  timecode     | "_1:_2:_3;_4+_5d@_29.97"
+  frame_number | "-_1001@_24000/_1001"
+  footage      | "_90+_8@_23.976"
+  whole_rate   | "_0@_24.0"
+  drop_frame   | "_7@_59.94df"
+}
+
+test "leading zeros never change a value or its rate" (spelling: Spelling, zeros: [u8; 7]) {
+  var padded = ""
+  for index, part in spelling.template.split('_').list() {
+    if index > 0 { padded.add("0".repeat(zeros[index])) }
+    padded.add(part)
+  }
+
+  expect read(padded) == read(spelling.template.replace("_", ""))
+}
