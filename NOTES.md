@@ -33,7 +33,7 @@ SPEC.md doesn't settle these. Each says what the program does until the owner de
 - The decimal rates are 11.988, 12.5, 14.985, 23.976 (or 23.98), 29.97, 47.952 (or 47.95), 59.94 and
   119.88, and whole ones such as 24.000. Any other has to be written as a ratio.
 - At a rate that isn't whole, a second of timecode has the next whole number of labels.
-- Leading zeros don't matter, and any of a timecode's separators may be the semicolon.
+- Leading zeros don't matter, in a value or a rate. Any of a timecode's separators may be the semicolon.
 - A length's timecode is the label of the frame that far from frame 0. So one drop-frame minute of
   1,800 frames is 00:01:00;02, and a negative total wraps to the day before.
 - The seconds column is the only rounded number. It's to the nearest millisecond.

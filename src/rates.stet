@@ -116,7 +116,7 @@ fn parse_decimal(whole: Str, fraction: Str) -> Rate {
 
   last_digit =
     fraction.bytes.find_last_where(digit => digit != '0') else return Rate(parse_term(whole))
-  trimmed = "{whole}.{fraction[..last_digit + 1]}"
+  trimmed = "{whole.trim_start_chars("0")}.{fraction[..last_digit + 1]}"
   (_, rate) =
     decimal_names.first_where(((name, _)) => name == trimmed) else fail RateError.unknown_decimal
   rate
