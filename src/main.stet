@@ -88,17 +88,13 @@ fn sum(first: Str, operation: Operation, others: [Text], defaults: Defaults, tar
 fn list_shots(file: cli.FileOrDash?, defaults: Defaults, layout: ShotLayout) {
   claim before print(_) { add_shot never failed }
 
-  var output = "", line_number = 0, bad_lines = 0
-  io.reader_or_stdin(file?.path()).each_line(piece => {
-    for line in shots.lines_in(piece) {
-      line_number += 1
-      add_shot(edit output, line, defaults, layout) catch e {
-        warn("line {line_number}: {e}")
-        bad_lines += 1
-      }
+  list = io.reader_or_stdin(file?.path()).read_all() catch e { fail Failure.unreadable("{e}") }
+  var output = "", bad_lines = 0
+  for index, line in shots.lines(list) {
+    add_shot(edit output, line, defaults, layout) catch e {
+      warn("line {index + 1}: {e}")
+      bad_lines += 1
     }
-  }) catch e {
-    fail Failure.unreadable("{e}")
   }
 
   if bad_lines > 0 { fail Failure.bad_lines(bad_lines) }

@@ -35,14 +35,13 @@ pub ShotError is Shown {
   }
 }
 
-// Unicode's line breaks, apart from LF and CR LF.
-const other_line_breaks: List<Text> = ["\r", "\u{b}", "\u{c}", "\u{85}", "\u{2028}", "\u{2029}"]
+// Unicode's line breaks, apart from LF. CR LF comes before CR, so that it counts as one.
+const line_breaks: List<Text> = ["\r\n", "\r", "\u{b}", "\u{c}", "\u{85}", "\u{2028}", "\u{2029}"]
 
-// The lines between one LF or CR LF and the next. There's more than one if the list has other line
-// breaks, such as an old Mac's lone CR, and a comment mustn't run on past those.
-pub fn lines_in(piece: [u8]) -> List<List<u8>> {
-  var bytes = copy piece
-  for line_break in other_line_breaks { bytes = bytes.replace(line_break, "\n") }
+// Cuts a list at every kind of line break, since a comment would hide the shots after any other.
+pub fn lines(list: [u8]) -> List<List<u8>> {
+  var bytes = copy list
+  for line_break in line_breaks { bytes = bytes.replace(line_break, "\n") }
   bytes.split('\n').map(line => copy without_byte_order_marks(line))
 }
 
