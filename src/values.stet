@@ -36,11 +36,23 @@ pub fn parse(text: Str, defaults: Defaults) -> Value {
     }
   }
 
-  // However a timecode is spelled, its label is one that its rate has.
+  // It's drop-frame just when its rate or a semicolon says so.
+  claim if succeeds {
+    rate_says_so = match text.cut('@').1 {
+      some(name) => rates.parse(name).rate.is_drop_frame
+      none => defaults.rate is some(written) and written.rate.is_drop_frame
+    }
+
+    result.rate.is_drop_frame == (rate_says_so or text.cut('@').0.has(';'))
+  }
+
+  // However a timecode is spelled, its label is one that its rate has, and it names that frame.
   claim if succeeds and is_timecode(text.cut('@').0) {
     body = text.cut('@').0
-    label = parse_label(body[..body.find_in(signs) else body.size])
-    labels.exists(label, result.rate) and if body.has(';') { result.rate.is_drop_frame }
+    day_at = body.find_in(signs) else body.size
+    timecode = Timecode { day: parse_day(body[day_at..]), label: parse_label(body[..day_at]) }
+    labels.exists(timecode.label, result.rate)
+      and result.frame == timecodes.frame_of(timecode, result.rate)
   }
 
   (body, own_rate) = text.cut('@')
