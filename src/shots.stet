@@ -62,6 +62,13 @@ pub fn parse_line(line: [u8], defaults: Defaults, out_point: OutPoint) -> Shot? 
       and shot.range == parse_range(in_text, out_text, defaults, out_point)
   }
 
+  // No word is ignored unless it's in a comment, and a comment is never read as a shot.
+  claim if succeeds and result is some(shot) {
+    not shot.name.starts_with("#")
+      and line.utf8() is some(text)
+      and if text.words().list() is [_, _, _, fourth, ..] { fourth.starts_with("#") }
+  }
+
   // Three words that make a range are accepted.
   claim if line.utf8() is some(text) and text.words().list() is [name, in_text, out_text] {
     has_comment = name.starts_with("#") or in_text.starts_with("#") or out_text.starts_with("#")
