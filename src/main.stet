@@ -87,6 +87,7 @@ fn sum(first: Str, operation: Operation, others: [Text], defaults: Defaults, tar
 // Reports every bad line. If there's one it prints no shots, since a part could pass for the whole.
 fn list_shots(file: cli.FileOrDash?, defaults: Defaults, layout: ShotLayout) {
   claim before print(_) { add_shot never failed }
+  claim never uses Stdout except [print]
 
   list = io.reader_or_stdin(file?.path()).read_all() catch e { fail Failure.unreadable("{e}") }
   var output = "", bad_lines = 0
@@ -102,6 +103,15 @@ fn list_shots(file: cli.FileOrDash?, defaults: Defaults, layout: ShotLayout) {
 }
 
 fn add_shot(edit output: Text, line: [u8], defaults: Defaults, layout: ShotLayout) {
+  // A bad line is never taken for a good one, and a shot is never left out or written over.
+  claim if succeeds {
+    shots.parse_line(line, defaults, layout.out_point) returns parsed and match parsed {
+      some(shot) =>
+        output.starts_with(old output) and output.ends_with(report.shot_table(shot, layout))
+      none => output == old output
+    }
+  }
+
   shot = shots.parse_line(line, defaults, layout.out_point) else return
   if not output.is_empty() { output.add("\n") }
   output.add(report.shot_table(shot, layout))
