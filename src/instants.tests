@@ -74,3 +74,10 @@ test "a landing's two fractions are in lowest terms, and make up one frame" (
   expect "{landing.past()} and {landing.remaining()}"
     == if part == 0 { "0 and 0" } else { "{part}/{whole} and {whole - part}/{whole}" }
 }
+
+test "a fraction whose terms pass 64 bits is put in lowest terms" {
+  var total = instant(1, "4294967291")
+  total.advance(1, Rate(4294967279))
+  total.advance(1, Rate(4294967231))
+  expect "{total.land(Rate(4294967279)).past()}" == "154618823196/18446743773061841221"
+}

@@ -56,6 +56,10 @@ test "a printed rate reads back" (numerator: Term, denominator: Term) {
   expect parse("{rate}").rate == rate
 }
 
+test "a rate that has a decimal name reads back" {
+  for (_, rate) in decimal_names { expect parse("{rate}").rate == rate }
+}
+
 test "a rate is the same however its ratio is written" (
   numerator: u16,
   denominator: u16,

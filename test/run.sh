@@ -39,3 +39,7 @@ if [ -w /dev/full ]; then
   "$PROGRAM" convert 1001@24 > /dev/full 2> err || code=$?
   expect_same "$code" 3
 fi
+
+# A reader that stops early ends it quietly.
+{ "$PROGRAM" shots day.txt --rate 24 2> err || echo $? > code; } | head -n 1 > out
+expect_same "$(cat code err)" 141
