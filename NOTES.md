@@ -14,6 +14,18 @@ SPEC.md doesn't settle these. Each says what the program does until the owner de
   written after it, as in `00:00:01:00+1d` or `23:59:59:16-1d`. Nothing is cut off at frame 0.
 - **Which film?** 35 mm with 16 frames to the foot, unless `--film 16mm` asks for 40. Formats
   whose foot isn't a whole number of frames, such as 3-perf, aren't offered.
+- **May a sum mix drop-frame and non-drop timecodes?** Yes, and each row shows its own rate. So at a
+  bare 29.97, `01:00:04;00` minus `01:00:00:00` is 12 frames, and not the 120 that were meant if the
+  colon was a slip. A shot with those two ends is refused, and a sum could be too.
+- **Should a bare `--to 59.94` keep a drop-frame value drop-frame?** It doesn't, so `01:00:00;00`
+  becomes 00:59:56:24 at 59.94ndf. `--to 59.94df` keeps it.
+- **Should drop-frame be reset to the clock each midnight?** It isn't. Every day has the same number
+  of frames, so the labels gain 0.0864 seconds a day, which is 2.6 frames at 29.97.
+- **What's a timecode at a rate such as 12.5 or 1/2?** A second of it has the next whole number of
+  labels, as at 23.976. So 01:00:00:00 at 12.5 is 3,744 seconds. The labels could follow the clock
+  instead, or be left out at such rates.
+- **May a shot's name begin with #?** No. `#10 1001 1100` is a comment, and is passed over without a
+  word. If shots are named that way, a comment could need a space after its #.
 
 ## Rules that must always hold
 1. Every frame of a day has exactly one label, every label names exactly one frame, and a later

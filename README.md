@@ -55,7 +55,8 @@ first one's. `shots` reads standard input if there's no file.
 | `--inclusive` | Reads and prints a shot's last frame, and not the first frame after it |
 
 It exits with 1 for a bad value or shot, 2 for a bad command line or a file that can't be read, and
-3 if its output was lost. NOTES.md has the finer rules.
+3 if its results couldn't be written. A closed pipe, as with `| head`, ends it quietly with 141.
+NOTES.md has the finer rules.
 
 ## What's proved
 These hold for every rate and every frame, up to the 10^18 frames that can be counted.
@@ -72,7 +73,8 @@ These hold for every rate and every frame, up to the 10^18 frames that can be co
   frames from 0.
 - A timecode, a frame number or a film length that's printed reads back as the same frame, given the
   same rate and film. Reading back the name of the rate is only tested.
-- A value runs at the speed after its `@`, or else at the default one.
+- A value runs at the speed after its `@`, or else at the default one. It's drop-frame just when
+  that rate or a semicolon says so.
 - A rate is kept in lowest terms, and two count as one speed exactly when their ratios are equal.
 
 **Sums and changes of rate**
@@ -84,7 +86,10 @@ These hold for every rate and every frame, up to the 10^18 frames that can be co
 **Shots**
 - A shot's range is the in and out points on its line, with or without `--inclusive`, at the speed
   of both. A line of three words is accepted if its points are at one rate and hold a frame or more.
-- Only a blank line or a comment is passed over, and no shots are printed if any line is bad.
+- Only a blank line or a comment is passed over, no other word is ignored, and a comment is never
+  read as a shot. Each line that's read adds its shot to the output, and no shots are printed if
+  one is bad. Cutting the list into lines, going through them all and printing that output are only
+  tested.
 - At the shot's own rate, the five numbers in its table are the points that were written, the length
   between them, and those points with exactly the handles that were asked for.
 - At another rate, the range covers all of the shot, the range with handles covers the shot and all
@@ -92,8 +97,8 @@ These hold for every rate and every frame, up to the 10^18 frames that can be co
 - Those numbers are never refused if the shot and its handles are within 10^11 frames of frame 0,
   and the new rate is at most a million times as fast.
 
-No sum, division or index in the program's own code can overflow or fail, apart from its counts of
-lines.
+No sum, division or index in the program's own code can overflow or fail, apart from its count of
+bad lines.
 
 ## What's checked on every call
 The fractions that say where a moment lands, and what rounding outward adds, are exact. That proof
@@ -101,8 +106,9 @@ relies on a check as each is reduced, since the library's greatest common diviso
 program would stop before it printed a wrong one. That they're in lowest terms is only tested.
 
 ## What's only tested
-- What the text means: the order of a timecode's fields, the sign of its day, the names of rates and
-  the ratios behind those such as 29.97, and which mistakes are refused with which message.
+- What the text means: the order of a timecode's or a film length's fields, the sign of a day, the
+  names of rates and the ratios behind those such as 29.97, which rates have drop-frame, and which
+  mistakes are refused with which message.
 - That each option reaches the proved step that it's for, and the exit codes.
 - The tables: which number or fraction goes where, which rows and notes appear, and the decimal
   point in the seconds column.
