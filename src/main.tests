@@ -359,3 +359,29 @@ test "each shot is printed, or each bad line is reported, however the lines were
 fn text_before(marker: Str, printed: Str) -> List<Text> {
   printed.lines().filter(line => line.contains(marker)).map(line => "{line.cut_text(marker).0}")
 }
+
+const needs_df_or_ndf =
+  "it has only colons, but another value is drop-frame, so write df or ndf after its rate"
+
+test "a colon typed for a semicolon is refused in a sum, unless the rate says ndf" with scenarios {
+  with_tool(() => {
+    expect run_command("subtract '01:00:04;00' 01:00:00:00 --rate 29.97")
+      == refuses(1, "01:00:00:00: {needs_df_or_ndf}")
+    expect run_command("subtract '01:00:04;00' 01:00:00:00@29.97ndf --rate 29.97") == prints("""
+              rate      timecode      frame     35mm   seconds
+              29.97df   01:00:04;00  108012  6750+12  3604.000
+      -       29.97ndf  01:00:00:00  108000  6750+00  3603.600
+      equals  29.97df   00:00:00;12      12     0+12     0.400
+      """)
+  })
+}
+
+test "a line typed with colons among drop-frame lines is refused" with scenarios {
+  with_tool(() => {
+    input = "sh010 01:00:00:00 01:00:04:00\nsh020 01:00:04;00 01:00:08;00\n"
+    expect run_command("shots --rate 29.97", input: input) == refuses(1, """
+      line 1: 01:00:00:00: {needs_df_or_ndf}
+      timecode: 1 bad line, so no shots were printed
+      """)
+  })
+}
