@@ -1,6 +1,6 @@
 // These tests run the real main on a simulated machine.
 import server/scenarios { CommandResult, run_command, write_file }
-import ./model { Film, Notation, Sheet, Shot, Speed }
+import ./model { Film, Notation, Sheet, Shot, ShotTyping, Speed, TypedRate, Typing }
 
 fn with_tool(scene: fn()) { scenarios.run(main, autostart: false, scene) }
 
@@ -383,5 +383,62 @@ test "a line typed with colons among drop-frame lines is refused" with scenarios
       line 1: 01:00:00:00: {needs_df_or_ndf}
       timecode: 1 bad line, so no shots were printed
       """)
+  })
+}
+
+data TypedValue { frame: i32, typing: Typing }
+
+fn TypedValue.text(self, default_rate: TypedRate) -> Text { @typing.text(@frame, default_rate) }
+
+// --rate is the first value's rate.
+fn typed_sum(command: Str, terms: [TypedValue]) -> Text {
+  rate = terms[0].typing.rate
+  "{command} {terms.map(term => "'{term.text(rate)}'").join(" ")} --rate {rate.text()}"
+}
+
+test "a sum is refused just when it has a drop-frame value and colons at a bare rate" (
+  first: TypedValue,
+  second: TypedValue,
+  more: List<TypedValue>,
+) with scenarios {
+  terms = [first, second] + more
+  group = terms.map(term => term.typing)
+  with_tool(() => {
+    ran = run_command(typed_sum(each("add", "subtract"), terms))
+    if terms.first_where(term => term.typing.is_refused(group)) is some(bad) {
+      expect ran == refuses(1, "{bad.text(first.typing.rate)}: {needs_df_or_ndf}")
+    } else {
+      expect ran.exit_code == 0
+    }
+  })
+}
+
+data TypedShot { first: i32, more_frames: u16, typing: ShotTyping }
+
+fn TypedShot.last(self) -> Int { Int(@first) + @more_frames }
+
+fn TypedShot.line(self, number: Int, default_rate: TypedRate) -> Text {
+  in_text = @typing.start.text(@first, default_rate)
+  "sh{number} {in_text} {@typing.out().text(@last() + 1, default_rate)}\n"
+}
+
+test "each line with colons at a bare rate is reported if the list has a drop-frame value" (
+  first: TypedShot,
+  more: List<TypedShot>,
+) with scenarios {
+  list = [first] + more
+  (rate, group) = (first.typing.start.rate, list.flat_map(shot => shot.typing.ends()))
+  var input = "", bad_lines = List<Text>()
+  for index, shot in list {
+    input.add(shot.line(index, rate))
+    if shot.typing.is_refused(group) { bad_lines.push("{index + 1}") }
+  }
+
+  with_tool(() => {
+    ran = run_command("shots --rate {rate.text()}", input: input)
+    reports = ran.stderr.lines().filter_map(line => line.strip_prefix("timecode: line "))
+    expect reports.map(message => "{message.cut(':').0}") == bad_lines
+    expect ran.exit_code == if bad_lines.is_empty() { 0 } else { 1 }
+    expect ran.stdout.is_empty() == not bad_lines.is_empty()
   })
 }

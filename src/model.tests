@@ -11,7 +11,9 @@ pub table Speed | written: Str | ticks_per_frame: Int | labels: Int | digits: In
   slow_film     | "23.976"     | 50_050               | 24          | 2           | 0
   non_drop      | "29.97ndf"   | 40_040               | 30          | 2           | 0
   drop          | "29.97df"    | 40_040               | 30          | 2           | 2
+  double        | "59.94ndf"   | 20_020               | 60          | 2           | 0
   double_drop   | "59.94df"    | 20_020               | 60          | 2           | 4
+  fourfold      | "119.88ndf"  | 10_010               | 120         | 3           | 0
   fourfold_drop | "119.88df"   | 10_010               | 120         | 3           | 8
   slides        | "2/3"        | 1_800_000            | 1           | 2           | 0
   sound         | "48000"      | 25                   | 48_000      | 5           | 0
@@ -132,4 +134,77 @@ pub fn Shot.lines(self, name: Str, to: Speed?) -> List<Text> {
   }
 
   lines
+}
+
+// The speeds that have both numberings, and one that doesn't.
+pub table Family | decimal: Str | ratio: Str    | non_drop: Speed | drop: Speed? {
+  video          | "29.97"      | "60000/2002"  | :non_drop       | :drop
+  double         | "59.94"      | "60000/1001"  | :double         | :double_drop
+  fourfold       | "0119.880"   | "120000/1001" | :fourfold       | :fourfold_drop
+  slow_film      | "23.976"     | "24000/1001"  | :slow_film      | none
+}
+
+pub table Suffix | written: Str {
+  bare           | ""
+  df             | "df"
+  ndf            | "ndf"
+}
+
+// A rate as it's typed. A df is left out at a speed that has no drop-frame.
+pub data TypedRate { family: Family, is_ratio: Bool, suffix: Suffix }
+
+pub fn TypedRate.text(self) -> Text {
+  speed = if @is_ratio { @family.ratio } else { @family.decimal }
+  if @suffix is :df and @family.drop is none { speed } else { "{speed}{@suffix.written}" }
+}
+
+// `if_bare` says whether it's drop-frame when it has no suffix.
+pub fn TypedRate.speed(self, if_bare: Bool) -> Speed {
+  is_drop = @suffix is :df or (@suffix is :bare and if_bare)
+  if is_drop { @family.drop else @family.non_drop } else { @family.non_drop }
+}
+
+pub table Form | notation: Notation {
+  colons       | :timecode
+  semicolon    | :timecode
+  frames       | :frames
+  footage      | :footage
+}
+
+// How a value is typed. A semicolon is left out where it would be refused.
+pub data Typing { form: Form, rate: TypedRate }
+
+fn Typing.speed_alone(self) -> Speed { @rate.speed(@form is :semicolon) }
+
+pub fn Typing.text(self, frame: Int, default_rate: TypedRate) -> Text {
+  body = spelled(frame, @form.notation, @speed_alone(), :wide)
+  rate = if @rate.text() == default_rate.text() { "" } else { "@{@rate.text()}" }
+  if @form is :colons { body.replace(";", ":") + rate } else { body + rate }
+}
+
+pub fn has_drop_frame(group: [Typing]) -> Bool {
+  group.any(typing => typing.speed_alone().skipped > 0)
+}
+
+// `group` is all the values of its sum or its list.
+pub fn Typing.is_refused(self, group: [Typing]) -> Bool {
+  @form is :colons
+    and @rate.suffix is :bare
+    and @rate.family.drop is not none
+    and has_drop_frame(group)
+}
+
+// How a shot's two ends are typed. They're at one speed.
+pub data ShotTyping { start: Typing, out_form: Form, out_suffix: Suffix }
+
+pub fn ShotTyping.out(self) -> Typing {
+  Typing { form: @out_form, rate: TypedRate { ..@start.rate, suffix: @out_suffix } }
+}
+
+pub fn ShotTyping.ends(self) -> List<Typing> { [@start, @out()] }
+
+pub fn ShotTyping.is_refused(self, group: [Typing]) -> Bool {
+  are_timecodes = @ends().all(end => end.form.notation is :timecode)
+  @ends().any(end => end.is_refused(group))
+    or (are_timecodes and @start.speed_alone() != @out().speed_alone())
 }
