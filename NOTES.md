@@ -14,9 +14,6 @@ SPEC.md doesn't settle these. Each says what the program does until the owner de
   written after it, as in `00:00:01:00+1d` or `23:59:59:16-1d`. Nothing is cut off at frame 0.
 - **Which film?** 35 mm with 16 frames to the foot, unless `--film 16mm` asks for 40. Formats
   whose foot isn't a whole number of frames, such as 3-perf, aren't offered.
-- **May a sum mix drop-frame and non-drop timecodes?** Yes, and each row shows its own rate. So at a
-  bare 29.97, `01:00:04;00` minus `01:00:00:00` is 12 frames, and not the 120 that were meant if the
-  colon was a slip. A shot with those two ends is refused, and a sum could be too.
 - **Should a bare `--to 59.94` keep a drop-frame value drop-frame?** It doesn't, so `01:00:00;00`
   becomes 00:59:56:24 at 59.94ndf. `--to 59.94df` keeps it.
 - **Should drop-frame be reset to the clock each midnight?** It isn't. Every day has the same number
@@ -37,10 +34,18 @@ SPEC.md doesn't settle these. Each says what the program does until the owner de
 5. Converting a shot to another rate loses none of it, and adds less than a frame at each end.
 6. A shot always gets all of its spare frames, at both ends.
 7. A timecode, a frame number or a film length that's printed reads back as the same frame.
+8. No sum or list takes one timecode as drop-frame and another as non-drop at 29.97, 59.94 or
+   119.88, unless `ndf` was written.
+9. Putting a list's lines in another order never changes a shot's table, or whether the list is
+   refused.
 
 ## Other rules
 - A bare 29.97, 59.94 or 119.88 is drop-frame for a timecode with a semicolon, and otherwise
   non-drop, as it is after `--to`. A semicolon with `ndf`, or at any other rate, is refused.
+- If a sum or a list has a drop-frame value, at any speed, a timecode in it that has only colons and
+  a bare rate is a bad value. `convert` takes each value on its own, and `--to` isn't a value.
+- A list's values are each line's second and third words, outside comments. One that's written as
+  drop-frame counts even if it or its line is bad, so that all the bad lines are reported at once.
 - `30df` is refused, since people use it both for 29.97 and for a true 30.
 - The decimal rates are 11.988, 12.5, 14.985, 23.976 (or 23.98), 29.97, 47.952 (or 47.95), 59.94 and
   119.88, and whole ones such as 24.000. Any other has to be written as a ratio.

@@ -74,7 +74,8 @@ fn convert(texts: [Text], defaults: Defaults, target: Rate?) {
   print(tables.join("\n"))
 }
 
-fn sum(first: Str, operation: Operation, others: [Text], defaults: Defaults, target: Rate?) {
+fn sum(first: Text, operation: Operation, others: [Text], given: Defaults, target: Rate?) {
+  defaults = sums.defaults_for([first] + others, given)
   start = read_value(first, defaults)
   terms = others.map(text => read_value(text, defaults))
   sheet = report.sum(start, operation, terms, target, defaults.gauge) catch e {
@@ -85,13 +86,15 @@ fn sum(first: Str, operation: Operation, others: [Text], defaults: Defaults, tar
 }
 
 // Reports every bad line. If there's one it prints no shots, since a part could pass for the whole.
-fn list_shots(file: cli.FileOrDash?, defaults: Defaults, layout: ShotLayout) {
+fn list_shots(file: cli.FileOrDash?, given: Defaults, layout: ShotLayout) {
   claim before print(_) { add_shot never failed }
   claim never uses Stdout except [print]
 
   list = io.reader_or_stdin(file?.path()).read_all() catch e { fail Failure.unreadable("{e}") }
+  lines = shots.lines(list)
+  defaults = shots.defaults_for(lines, given)
   var output = "", bad_lines = 0
-  for index, line in shots.lines(list) {
+  for index, line in lines {
     add_shot(edit output, line, defaults, layout) catch e {
       warn("line {index + 1}: {e}")
       bad_lines += 1

@@ -179,11 +179,13 @@ test "shots --to rounds outward, and says by how much" with scenarios {
 test "shots reports every bad line, and then prints no shots" with scenarios {
   with_tool(() => {
     input = "a 0 10\nb 00:01:00;01 2000\n\nc 10 5\nd 01:00:00;00 01:00:04:00\n"
+      + "e 01:00:00;00 01:00:04:00@29.97ndf\n"
     expect run_command("shots -r 29.97", input: input) == refuses(1, """
       line 2: 00:01:00;01: drop-frame skips that label, and starts that minute at frame 02
       timecode: line 4: the out point is before the in point. If it's after midnight, add +1d to its timecode
-      timecode: line 5: the in point is at 29.97df, but the out point is at 29.97ndf
-      timecode: 3 bad lines, so no shots were printed
+      timecode: line 5: 01:00:04:00: {needs_df_or_ndf}
+      timecode: line 6: the in point is at 29.97df, but the out point is at 29.97ndf
+      timecode: 4 bad lines, so no shots were printed
       """)
     expect run_command("shots nowhere") == refuses(2, `"nowhere": no such file or folder`)
   })
@@ -383,6 +385,23 @@ test "a line typed with colons among drop-frame lines is refused" with scenarios
       line 1: 01:00:00:00: {needs_df_or_ndf}
       timecode: 1 bad line, so no shots were printed
       """)
+  })
+}
+
+test "a drop-frame point counts on a bad line too" with scenarios {
+  with_tool(() => {
+    bad = each("b 00:01:00;00 2000", "b 01:00:00;00", "b 10 5@59.94df", "b 0 00:00:01;00 more")
+    ran = run_command("shots -r 29.97", input: "a 01:00:00:00 01:00:04:00\n{bad}\n")
+    expect ran.stderr.starts_with("timecode: line 1: 01:00:00:00: {needs_df_or_ndf}\n")
+    expect ran.stderr.ends_with("timecode: 2 bad lines, so no shots were printed\n")
+  })
+}
+
+test "a name, a comment or an unused --rate isn't a drop-frame value" with scenarios {
+  with_tool(() => {
+    shot = "01:00:00:00@29.97 01:00:04:00@29.97"
+    input = each("a;b {shot}", "a@29.97df {shot}", "a {shot} # 1;00", "# 01:00:00;00\na {shot}")
+    expect run_command("shots -r {each("29.97", "29.97df")}", input: input).exit_code == 0
   })
 }
 

@@ -18,6 +18,11 @@ pub type Rate {
 // "29.97ndf" do, and so leaves that to the timecode that it comes with.
 pub data WrittenRate { rate: Rate, states_numbering: Bool }
 
+// Whether it's 29.97, 59.94 or 119.88 with no df or ndf, and so could be either.
+pub fn WrittenRate.is_bare(self) -> Bool {
+  not @states_numbering and has_drop_frame_form(@rate.numerator, @rate.denominator)
+}
+
 pub table RateError | message: Str {
   malformed         | "a rate is a number such as 24 or 29.97df, or a ratio such as 24000/1001"
   unknown_decimal   | "that decimal may be rounded, so write the rate as a ratio, such as 24000/1001"

@@ -52,8 +52,30 @@ fn without_byte_order_marks(line: [u8]) -> [u8] {
   rest
 }
 
-// Returns none for a line that's blank or only a comment. A word that begins with # starts a
-// comment.
+// The defaults that each of a list's lines is read with.
+pub fn defaults_for(list: [List<u8>], given: Defaults) -> Defaults {
+  Defaults { ..given, is_among_drop_frame: list.any(line => has_drop_frame_point(line, given)) }
+}
+
+// The in and out points are the second and third words, even on a line that's bad.
+fn has_drop_frame_point(line: [u8], defaults: Defaults) -> Bool {
+  text = line.utf8() else return false
+  match words_before_comment(text) {
+    [_, in_text, out_text, ..] =>
+      values.says_drop_frame(in_text, defaults) or values.says_drop_frame(out_text, defaults)
+    [_, in_text] => values.says_drop_frame(in_text, defaults)
+    else => false
+  }
+}
+
+// A word that begins with # starts a comment.
+fn words_before_comment(text: Str) -> List<Str> {
+  var words = text.words().list()
+  if words.find_where(word => word.starts_with("#")) is some(comment) { words.truncate(comment) }
+  words
+}
+
+// Returns none for a line that's blank or only a comment.
 pub fn parse_line(line: [u8], defaults: Defaults, out_point: OutPoint) -> Shot? {
   claim if succeeds and result is some(shot) {
     line.utf8() is some(text)
@@ -83,8 +105,7 @@ pub fn parse_line(line: [u8], defaults: Defaults, out_point: OutPoint) -> Shot? 
   }
 
   text = line.utf8() else fail ShotError.not_utf8
-  var words = text.words().list()
-  if words.find_where(word => word.starts_with("#")) is some(comment) { words.truncate(comment) }
+  words = words_before_comment(text)
   if words.is_empty() { return none }
 
   [name, in_text, out_text] = words else fail ShotError.not_three_words
@@ -139,8 +160,7 @@ fn parse_point(text: Str, defaults: Defaults) -> Point {
   Point { value, is_timecode: values.is_timecode(text) }
 }
 
-// A shot is numbered as its timecodes are. If only one of two is drop-frame, that's most likely a
-// mistyped separator, which would move that end by 108 frames for each hour.
+// A shot is numbered as its timecodes are, so if it has two, they have to agree.
 fn shared_rate(first: Point, second: Point) -> Rate {
   (in_rate, out_rate) = (first.value.rate, second.value.rate)
   do_agree = if first.is_timecode and second.is_timecode {

@@ -1,10 +1,15 @@
 // Adding and subtracting values, whose rates may differ.
 import ./instants { Instant }
-import ./values { Value }
+import ./values { Defaults, Value }
 
 pub table Operation | symbol: Str | sign: Int {
   add               | "+"         | 1
   subtract          | "-"         | -1
+}
+
+// The defaults that each of a sum's values is read with.
+pub fn defaults_for(texts: [Text], given: Defaults) -> Defaults {
+  Defaults { ..given, is_among_drop_frame: texts.any(text => values.says_drop_frame(text, given)) }
 }
 
 // Adds each of `others` to `first`, or takes each from it.

@@ -1,4 +1,3 @@
-import ./values { Defaults }
 import ./rates
 
 // The total of these values, as a frame at 48.

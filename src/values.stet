@@ -11,8 +11,12 @@ import ./timecodes { Timecode }
 // frame 0.
 pub data Value { frame: Frame, rate: Rate }
 
-// What the command line says about every value. `rate` is for those that have none of their own.
-pub data Defaults { rate: WrittenRate? = none, gauge: Gauge = :mm35 }
+// What a value's surroundings say about it.
+pub data Defaults {
+  rate: WrittenRate? = none,  // for a value that has none of its own
+  gauge: Gauge = :mm35,
+  is_among_drop_frame: Bool = false,  // its sum or its list has a drop-frame value
+}
 
 pub table ValueError | message: Str {
   malformed          | "expected a timecode (01:02:03:04), a frame number (1001) or feet and frames (90+08)"
@@ -21,6 +25,7 @@ pub table ValueError | message: Str {
   bad_minutes        | "minutes run from 0 to 59"
   bad_seconds        | "seconds run from 0 to 59"
   not_drop_frame     | "a semicolon marks drop-frame timecode, but the rate is non-drop"
+  unclear_numbering  | "it has only colons, but another value is drop-frame, so write df or ndf after its rate"
 }
 
 pub ValueError is Shown {
@@ -55,21 +60,34 @@ pub fn parse(text: Str, defaults: Defaults) -> Value {
       and result.frame == timecodes.frame_of(timecode, result.rate)
   }
 
-  (body, own_rate) = text.cut('@')
-  written = if own_rate is some(name) {
-    rates.parse(name)
-  } else {
-    defaults.rate else fail ValueError.no_rate
-  }
-
+  (body, written) = (text.cut('@').0, written_rate(text, defaults))
   if is_timecode(body) {
     rate = timecode_rate(body, written)
-    Value { frame: parse_timecode(body, rate), rate }
+    frame = parse_timecode(body, rate)
+
+    // A colon may be a slip for a semicolon, which would move it by 108 frames for each hour.
+    if defaults.is_among_drop_frame and written.is_bare() and not rate.is_drop_frame {
+      fail ValueError.unclear_numbering
+    }
+
+    Value { frame, rate }
   } else if body.has('+') {
     Value { frame: footage.frame_of(parse_footage(body), defaults.gauge), rate: written.rate }
   } else {
     Value { frame: frames.checked(parse_signed(body)), rate: written.rate }
   }
+}
+
+fn written_rate(text: Str, defaults: Defaults) -> WrittenRate {
+  if text.cut('@').1 is some(name) { return rates.parse(name) }
+  defaults.rate else fail ValueError.no_rate
+}
+
+// Whether a semicolon or df makes this value drop-frame. One that's bad in some other way still
+// counts, so that mending it doesn't bring more bad lines to light.
+pub fn says_drop_frame(text: Str, defaults: Defaults) -> Bool {
+  written = written_rate(text, defaults) catch _ { return false }
+  written.rate.is_drop_frame or (written.is_bare() and text.cut('@').0.has(';'))
 }
 
 const separators = ascii_set(":;")
