@@ -461,3 +461,21 @@ test "each line with colons at a bare rate is reported if the list has a drop-fr
     expect ran.stdout.is_empty() == not bad_lines.is_empty()
   })
 }
+
+test "a frame number added to a drop-frame timecode gives one label in either order"
+    with scenarios {
+  with_tool(() => {
+    operands = each("'01:00:00;00' 100", "100 '01:00:00;00'", "6+04 '01:00:00;00'")
+    rows = printed_lines("add {operands} --rate 29.97")
+    expect rows[3] == "equals 29.97df 01:00:03;10 107992 6749+08 3603.333"
+    expect rows.any(row => row.ends_with("29.97df 00:00:03;10 100 6+04 3.337"))
+  })
+}
+
+test "a shot in frame numbers is labeled like the drop-frame shots around it" with scenarios {
+  with_tool(() => {
+    rows = printed_lines("shots --rate 29.97", "sh010 107892 108012\nsh020 01:00:04;00 108132\n")
+    expect rows[0] == "sh010 at 29.97df in out length handle in handle out"
+    expect rows[1] == "timecode 01:00:00;00 01:00:04;00 00:00:04;00 00:59:59;22 01:00:04;08"
+  })
+}
