@@ -479,3 +479,70 @@ test "a shot in frame numbers is labeled like the drop-frame shots around it" wi
     expect rows[1] == "timecode 01:00:00;00 01:00:04;00 00:00:04;00 00:59:59;22 01:00:04;08"
   })
 }
+
+test "a sum at rates as they're typed prints what the model does" (
+  first: TypedValue,
+  second: TypedValue,
+  more: List<TypedValue>,
+) with scenarios {
+  (command, symbol, sign) = each(("add", "+", 1), ("subtract", "-", -1))
+  var terms = [first, second] + more
+  group = terms.map(term => term.typing)
+  var sheet = Sheet(:wide), ticks = 0
+  for index, edit term in terms {
+    if term.typing.is_refused(group) { term.typing.rate.suffix = :ndf }
+    speed = term.typing.speed(group)
+    sheet.show_frame(if index == 0 { "" } else { symbol }, term.frame, speed)
+    ticks += (if index == 0 { 1 } else { sign }) * Int(term.frame) * speed.ticks_per_frame
+  }
+
+  sheet.show_time(ticks, first.typing.speed(group))
+
+  with_tool(() => {
+    expect printed_lines(typed_sum(command, terms)) == sheet.lines()
+  })
+}
+
+test "a list at rates as they're typed prints what the model does" (
+  drawn: List<TypedShot>,
+  rate: TypedRate,
+) with scenarios {
+  // The lines that would be refused are left out, along with any drop-frame values that they have.
+  all_ends = drawn.flat_map(shot => shot.typing.ends())
+  list = drawn.filter(shot => not shot.typing.is_refused(all_ends))
+  group = list.flat_map(shot => shot.typing.ends())
+  var input = "", expected = List<Text>()
+  for number, typed in list {
+    input.add(typed.line(number, rate))
+    (first, last, speed) = (Int(typed.first), typed.last(), typed.typing.speed(group))
+    shot = Shot { first, last, speed, handles: 8, is_inclusive: false, film: :wide }
+    if number > 0 { expected.push("") }
+    expected.append(shot.lines("sh{number}", none))
+  }
+
+  with_tool(() => {
+    expect printed_lines("shots --rate {rate.text()}", input) == expected
+  })
+}
+
+// Each line is drawn with its place in the other order.
+test "the order of a list's lines changes no table, nor whether it's refused" (
+  drawn: List<(TypedShot, u8)>,
+  rate: TypedRate,
+) with scenarios {
+  var lines = List<(Text, u8)>()
+  for number, (shot, place) in drawn { lines.push((shot.line(number, rate), place)) }
+
+  with_tool(() => {
+    arguments = "shots --rate {rate.text()}"
+    ran = run_command(arguments, input: lines.map(line => line.0).join(""))
+    moved =
+      run_command(arguments, input: lines.sorted_by(line => line.1).map(line => line.0).join(""))
+    expect moved.exit_code == ran.exit_code
+    expect sorted_tables(moved.stdout) == sorted_tables(ran.stdout)
+  })
+}
+
+fn sorted_tables(printed: Str) -> List<Text> {
+  printed.trim().split_text("\n\n").map(shown => "{shown}").sorted()
+}

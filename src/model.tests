@@ -194,6 +194,10 @@ pub fn Typing.is_refused(self, group: [Typing]) -> Bool {
     and has_drop_frame(group)
 }
 
+pub fn Typing.speed(self, group: [Typing]) -> Speed {
+  if @form.notation is :timecode { @speed_alone() } else { @rate.speed(has_drop_frame(group)) }
+}
+
 // How a shot's two ends are typed. They're at one speed.
 pub data ShotTyping { start: Typing, out_form: Form, out_suffix: Suffix }
 
@@ -207,4 +211,9 @@ pub fn ShotTyping.is_refused(self, group: [Typing]) -> Bool {
   are_timecodes = @ends().all(end => end.form.notation is :timecode)
   @ends().any(end => end.is_refused(group))
     or (are_timecodes and @start.speed_alone() != @out().speed_alone())
+}
+
+pub fn ShotTyping.speed(self, group: [Typing]) -> Speed {
+  timecode_end = @ends().first_where(end => end.form.notation is :timecode)
+  (timecode_end else @start).speed(group)
 }
