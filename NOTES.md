@@ -40,8 +40,10 @@ SPEC.md doesn't settle these. Each says what the program does until the owner de
    refused.
 
 ## Other rules
-- A bare 29.97, 59.94 or 119.88 is drop-frame for a timecode with a semicolon, and otherwise
-  non-drop, as it is after `--to`. A semicolon with `ndf`, or at any other rate, is refused.
+- A bare rate is 29.97, 59.94 or 119.88, however it's spelled, with no `df` or `ndf`. It's
+  drop-frame for a timecode with a semicolon, and for a frame number or a film length in a sum or a
+  list that has a drop-frame value. Otherwise it's non-drop, as it is after `--to`.
+- A semicolon with `ndf`, or at any other rate, is refused.
 - If a sum or a list has a drop-frame value, at any speed, a timecode in it that has only colons and
   a bare rate is a bad value. `convert` takes each value on its own, and `--to` isn't a value.
 - A list's values are each line's second and third words, outside comments. One that's written as

@@ -56,10 +56,10 @@ test "a bare 29.97 after --to is non-drop, even for a drop-frame value" with sce
 test "add counts frames, and so steps over skipped labels" with scenarios {
   with_tool(() => {
     expect run_command("add '00:00:59;29' 1 -r 29.97") == prints("""
-              rate      timecode     frame    35mm  seconds
-              29.97df   00:00:59;29   1799  112+07   60.027
-      +       29.97ndf  00:00:00:01      1    0+01    0.033
-      equals  29.97df   00:01:00;02   1800  112+08   60.060
+              rate     timecode     frame    35mm  seconds
+              29.97df  00:00:59;29   1799  112+07   60.027
+      +       29.97df  00:00:00;01      1    0+01    0.033
+      equals  29.97df  00:01:00;02   1800  112+08   60.060
       """)
   })
 }

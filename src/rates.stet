@@ -15,12 +15,17 @@ pub type Rate {
   claim @numerator.gcd(@denominator) == 1
 
 // A rate as someone wrote it. A bare "29.97" doesn't say whether it's drop-frame, as "29.97df" and
-// "29.97ndf" do, and so leaves that to the timecode that it comes with.
+// "29.97ndf" do, and so leaves that to the values that it comes with.
 pub data WrittenRate { rate: Rate, states_numbering: Bool }
 
 // Whether it's 29.97, 59.94 or 119.88 with no df or ndf, and so could be either.
 pub fn WrittenRate.is_bare(self) -> Bool {
   not @states_numbering and has_drop_frame_form(@rate.numerator, @rate.denominator)
+}
+
+// The rate that's meant. A bare one is drop-frame if what it comes with is.
+pub fn WrittenRate.resolve(self, is_with_drop_frame: Bool) -> Rate {
+  if is_with_drop_frame and @is_bare() { Rate { ..@rate, is_drop_frame: true } } else { @rate }
 }
 
 pub table RateError | message: Str {

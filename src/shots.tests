@@ -1,5 +1,6 @@
 fn read(line: [u8], out_point: OutPoint = :exclusive) -> Text {
-  shot = parse_line(line, Defaults { rate: rates.parse("29.97") }, out_point) else return "no shot"
+  defaults = defaults_for([copy line], Defaults { rate: rates.parse("29.97") })
+  shot = parse_line(line, defaults, out_point) else return "no shot"
   "{shot.name} {shot.range.start}..{shot.range.end} at {shot.range.rate}"
 }
 
@@ -13,7 +14,8 @@ test read {
   "a 23:59:59:00@1 00:00:01:00+1d@1", :exclusive           => "a 86399..86401 at 1"
   "a 10@24 20@48/2", :exclusive                            => "a 10..20 at 24"
   "a 10@29.97df 1+04", :exclusive                          => "a 10..20 at 29.97df"
-  "a 10 1+04@29.97df", :exclusive                          => "a 10..20 at 29.97ndf"
+  "a 10 1+04@29.97df", :exclusive                          => "a 10..20 at 29.97df"
+  "a 10@29.97ndf 1+04@29.97df", :exclusive                 => "a 10..20 at 29.97ndf"
   "  ", :exclusive                                         => "no shot"
   "#a 10 20", :exclusive                                   => "no shot"
 }
@@ -26,7 +28,8 @@ test "a shot has to have frames" {
 
 test "a shot's two ends have to be at one rate" {
   expect read(each("a 0@24 100@25", "a 0@25 100@25/2")) fails ShotError.different_rates(_, _)
-  expect read("a 01:00:00;00 01:00:04:00") fails ShotError.different_rates(_, _)
+  expect read("a 01:00:00;00 01:00:04:00@29.97ndf") fails ShotError.different_rates(_, _)
+  expect read("a 01:00:00;00 01:00:04:00") fails ShotError.bad_value(_)
 }
 
 test "a line that isn't a shot is refused" {

@@ -41,14 +41,19 @@ pub fn parse(text: Str, defaults: Defaults) -> Value {
     }
   }
 
-  // It's drop-frame just when its rate or a semicolon says so.
+  // It's drop-frame just when its rate or a semicolon says so, or its rate is bare and it's among
+  // drop-frame values.
   claim if succeeds {
-    rate_says_so = match text.cut('@').1 {
-      some(name) => rates.parse(name).rate.is_drop_frame
-      none => defaults.rate is some(written) and written.rate.is_drop_frame
+    given = match text.cut('@').1 {
+      some(name) => some(rates.parse(name))
+      none => defaults.rate
     }
 
-    result.rate.is_drop_frame == (rate_says_so or text.cut('@').0.has(';'))
+    given is some(written)
+      and result.rate.is_drop_frame
+        == (written.rate.is_drop_frame
+          or text.cut('@').0.has(';')
+          or (written.is_bare() and defaults.is_among_drop_frame))
   }
 
   // However a timecode is spelled, its label is one that its rate has, and it names that frame.
@@ -70,11 +75,14 @@ pub fn parse(text: Str, defaults: Defaults) -> Value {
       fail ValueError.unclear_numbering
     }
 
-    Value { frame, rate }
-  } else if body.has('+') {
-    Value { frame: footage.frame_of(parse_footage(body), defaults.gauge), rate: written.rate }
+    return Value { frame, rate }
+  }
+
+  rate = written.resolve(defaults.is_among_drop_frame)
+  if body.has('+') {
+    Value { frame: footage.frame_of(parse_footage(body), defaults.gauge), rate }
   } else {
-    Value { frame: frames.checked(parse_signed(body)), rate: written.rate }
+    Value { frame: frames.checked(parse_signed(body)), rate }
   }
 }
 
