@@ -546,3 +546,84 @@ test "the order of a list's lines changes no table, nor whether it's refused" (
 fn sorted_tables(printed: Str) -> List<Text> {
   printed.trim().split_text("\n\n").map(shown => "{shown}").sorted()
 }
+
+test "convert takes each value on its own, and a bare --to follows it" with scenarios {
+  with_tool(() => {
+    expect run_command("convert '01:00:00;00' 01:00:00:00 --rate 29.97 --to 59.94") == prints("""
+              rate     timecode      frame      35mm   seconds
+      value   29.97df  01:00:00;00  107892   6743+04  3599.996
+      equals  59.94df  01:00:00;00  215784  13486+08  3599.996
+
+              rate      timecode      frame      35mm   seconds
+      value   29.97ndf  01:00:00:00  108000   6750+00  3603.600
+      equals  59.94ndf  01:00:00:00  216000  13500+00  3603.600
+      """)
+  })
+}
+
+test "a bare --to follows the total" with scenarios {
+  with_tool(() => {
+    expect run_command("add 100 '01:00:00;00' --rate 29.97 --to 59.94") == prints("""
+              rate     timecode      frame      35mm   seconds
+              29.97df  00:00:03;10     100      6+04     3.337
+      +       29.97df  01:00:00;00  107892   6743+04  3599.996
+      equals  29.97df  01:00:03;10  107992   6749+08  3603.333
+      equals  59.94df  01:00:03;20  215984  13499+00  3603.333
+      """)
+  })
+}
+
+test "a bare --to follows each shot" with scenarios {
+  with_tool(() => {
+    input = """
+      sh010 107892 108012
+      sh020 01:00:04;00 01:00:08;00
+      old 01:00:00:00@29.97ndf 01:00:04:00@29.97ndf
+      """
+    expect run_command("shots --rate 29.97 --to 59.94", input: input) == prints("""
+      sh010 at 29.97df           in          out       length    handle in   handle out
+        timecode        01:00:00;00  01:00:04;00  00:00:04;00  00:59:59;22  01:00:04;08
+        frames               107892       108012          120       107884       108020
+        35mm                6743+04      6750+12         7+08      6742+12      6751+04
+      sh010 at 59.94df           in          out       length    handle in   handle out
+        timecode        01:00:00;00  01:00:04;00  00:00:04;00  00:59:59;44  01:00:04;16
+        frames               215784       216024          240       215768       216040
+        35mm               13486+08     13501+08        15+00     13485+08     13502+08
+
+      sh020 at 29.97df           in          out       length    handle in   handle out
+        timecode        01:00:04;00  01:00:08;00  00:00:04;00  01:00:03;22  01:00:08;08
+        frames               108012       108132          120       108004       108140
+        35mm                6750+12      6758+04         7+08      6750+04      6758+12
+      sh020 at 59.94df           in          out       length    handle in   handle out
+        timecode        01:00:04;00  01:00:08;00  00:00:04;00  01:00:03;44  01:00:08;16
+        frames               216024       216264          240       216008       216280
+        35mm               13501+08     13516+08        15+00     13500+08     13517+08
+
+      old at 29.97ndf           in          out       length    handle in   handle out
+        timecode       01:00:00:00  01:00:04:00  00:00:04:00  00:59:59:22  01:00:04:08
+        frames              108000       108120          120       107992       108128
+        35mm               6750+00      6757+08         7+08      6749+08      6758+00
+      old at 59.94ndf           in          out       length    handle in   handle out
+        timecode       01:00:00:00  01:00:04:00  00:00:04:00  00:59:59:44  01:00:04:16
+        frames              216000       216240          240       215984       216256
+        35mm              13500+00     13515+00        15+00     13499+00     13516+00
+      """)
+  })
+}
+
+test "a --to with df or ndf does what it says, and gets no value refused" with scenarios {
+  with_tool(() => {
+    expect run_command("convert '01:00:00;00' --rate 29.97 --to 59.94ndf") == prints("""
+              rate      timecode      frame      35mm   seconds
+      value   29.97df   01:00:00;00  107892   6743+04  3599.996
+      equals  59.94ndf  00:59:56:24  215784  13486+08  3599.996
+      """)
+    expect run_command("subtract 01:00:04:00 01:00:00:00 --rate 29.97 --to 29.97df") == prints("""
+              rate      timecode      frame     35mm   seconds
+              29.97ndf  01:00:04:00  108120  6757+08  3607.604
+      -       29.97ndf  01:00:00:00  108000  6750+00  3603.600
+      equals  29.97ndf  00:00:04:00     120     7+08     4.004
+      equals  29.97df   00:00:04;00     120     7+08     4.004
+      """)
+  })
+}
