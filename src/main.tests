@@ -410,7 +410,7 @@ data TypedValue { frame: i32, typing: Typing }
 fn TypedValue.text(self, default_rate: TypedRate) -> Text { @typing.text(@frame, default_rate) }
 
 // --rate is the first value's rate.
-fn typed_sum(command: Str, terms: [TypedValue]) -> Text {
+fn typed_command(command: Str, terms: [TypedValue]) -> Text {
   rate = terms[0].typing.rate
   "{command} {terms.map(term => "'{term.text(rate)}'").join(" ")} --rate {rate.text()}"
 }
@@ -423,7 +423,7 @@ test "a sum is refused just when it has a drop-frame value and colons at a bare 
   terms = [first, second] + more
   group = terms.map(term => term.typing)
   with_tool(() => {
-    ran = run_command(typed_sum(each("add", "subtract"), terms))
+    ran = run_command(typed_command(each("add", "subtract"), terms))
     if terms.first_where(term => term.typing.is_refused(group)) is some(bad) {
       expect ran == refuses(1, "{bad.text(first.typing.rate)}: {needs_df_or_ndf}")
     } else {
@@ -480,10 +480,35 @@ test "a shot in frame numbers is labeled like the drop-frame shots around it" wi
   })
 }
 
+fn to_option(to: TypedRate?) -> Text {
+  if to is some(rate) { "--to {rate.text()}" } else { "" }
+}
+
+test "convert at rates as they're typed prints what the model does" (
+  first: TypedValue,
+  more: List<TypedValue>,
+  to: TypedRate,
+) with scenarios {
+  var expected = List<Text>()
+  for index, value in [first] + more {
+    speed = value.typing.speed([value.typing])
+    var sheet = Sheet(:wide)
+    sheet.show_frame("value", value.frame, speed)
+    sheet.show_time(Int(value.frame) * speed.ticks_per_frame, to.target_for(speed))
+    if index > 0 { expected.push("") }
+    expected.append(sheet.lines())
+  }
+
+  with_tool(() => {
+    expect printed_lines("{typed_command("convert", [first] + more)} {to_option(to)}") == expected
+  })
+}
+
 test "a sum at rates as they're typed prints what the model does" (
   first: TypedValue,
   second: TypedValue,
   more: List<TypedValue>,
+  to: TypedRate?,
 ) with scenarios {
   (command, symbol, sign) = each(("add", "+", 1), ("subtract", "-", -1))
   var terms = [first, second] + more
@@ -496,16 +521,19 @@ test "a sum at rates as they're typed prints what the model does" (
     ticks += (if index == 0 { 1 } else { sign }) * Int(term.frame) * speed.ticks_per_frame
   }
 
-  sheet.show_time(ticks, first.typing.speed(group))
+  total_speed = first.typing.speed(group)
+  sheet.show_time(ticks, total_speed)
+  if to is some(target) { sheet.show_time(ticks, target.target_for(total_speed)) }
 
   with_tool(() => {
-    expect printed_lines(typed_sum(command, terms)) == sheet.lines()
+    expect printed_lines("{typed_command(command, terms)} {to_option(to)}") == sheet.lines()
   })
 }
 
 test "a list at rates as they're typed prints what the model does" (
   drawn: List<TypedShot>,
   rate: TypedRate,
+  to: TypedRate?,
 ) with scenarios {
   // The lines that would be refused are left out, along with any drop-frame values that they have.
   all_ends = drawn.flat_map(shot => shot.typing.ends())
@@ -517,11 +545,11 @@ test "a list at rates as they're typed prints what the model does" (
     (first, last, speed) = (Int(typed.first), typed.last(), typed.typing.speed(group))
     shot = Shot { first, last, speed, handles: 8, is_inclusive: false, film: :wide }
     if number > 0 { expected.push("") }
-    expected.append(shot.lines("sh{number}", none))
+    expected.append(shot.lines("sh{number}", to?.target_for(speed)))
   }
 
   with_tool(() => {
-    expect printed_lines("shots --rate {rate.text()}", input) == expected
+    expect printed_lines("shots --rate {rate.text()} {to_option(to)}", input) == expected
   })
 }
 
@@ -529,12 +557,13 @@ test "a list at rates as they're typed prints what the model does" (
 test "the order of a list's lines changes no table, nor whether it's refused" (
   drawn: List<(TypedShot, u8)>,
   rate: TypedRate,
+  to: TypedRate?,
 ) with scenarios {
   var lines = List<(Text, u8)>()
   for number, (shot, place) in drawn { lines.push((shot.line(number, rate), place)) }
 
   with_tool(() => {
-    arguments = "shots --rate {rate.text()}"
+    arguments = "shots --rate {rate.text()} {to_option(to)}"
     ran = run_command(arguments, input: lines.map(line => line.0).join(""))
     moved =
       run_command(arguments, input: lines.sorted_by(line => line.1).map(line => line.0).join(""))

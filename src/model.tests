@@ -217,3 +217,5 @@ pub fn ShotTyping.speed(self, group: [Typing]) -> Speed {
   timecode_end = @ends().first_where(end => end.form.notation is :timecode)
   (timecode_end else @start).speed(group)
 }
+
+pub fn TypedRate.target_for(self, converted: Speed) -> Speed { @speed(converted.skipped > 0) }
