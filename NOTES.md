@@ -14,8 +14,6 @@ SPEC.md doesn't settle these. Each says what the program does until the owner de
   written after it, as in `00:00:01:00+1d` or `23:59:59:16-1d`. Nothing is cut off at frame 0.
 - **Which film?** 35 mm with 16 frames to the foot, unless `--film 16mm` asks for 40. Formats
   whose foot isn't a whole number of frames, such as 3-perf, aren't offered.
-- **Should a bare `--to 59.94` keep a drop-frame value drop-frame?** It doesn't, so `01:00:00;00`
-  becomes 00:59:56:24 at 59.94ndf. `--to 59.94df` keeps it.
 - **Should drop-frame be reset to the clock each midnight?** It isn't. Every day has the same number
   of frames, so the labels gain 0.0864 seconds a day, which is 2.6 frames at 29.97.
 - **What's a timecode at a rate such as 12.5 or 1/2?** A second of it has the next whole number of
@@ -38,11 +36,13 @@ SPEC.md doesn't settle these. Each says what the program does until the owner de
    119.88, unless `ndf` was written.
 9. Putting a list's lines in another order never changes a shot's table, or whether the list is
    refused.
+10. A timecode or a `--to` that was written with `df` or `ndf` is never taken the other way.
 
 ## Other rules
 - A bare rate is 29.97, 59.94 or 119.88, however it's spelled, with no `df` or `ndf`. It's
   drop-frame for a timecode with a semicolon, and for a frame number or a film length in a sum or a
-  list that has a drop-frame value. Otherwise it's non-drop, as it is after `--to`.
+  list that has a drop-frame value. Any other value at it is non-drop.
+- A bare `--to` is drop-frame just when the value, total or shot that's being converted is.
 - A semicolon with `ndf`, or at any other rate, is refused.
 - If a sum or a list has a drop-frame value, at any speed, a timecode in it that has only colons and
   a bare rate is a bad value. `convert` takes each value on its own, and `--to` isn't a value.

@@ -5,7 +5,7 @@ import cli
 import io
 import system
 import ./footage { Gauge }
-import ./rates { Rate, WrittenRate }
+import ./rates { WrittenRate }
 import ./report { ShotLayout }
 import ./shots
 import ./sums { Operation }
@@ -63,7 +63,7 @@ fn print(text: Str) {
   io.with_stdout(add => add(text)) catch e { fail Failure.lost_output("output was lost: {e}") }
 }
 
-fn convert(texts: [Text], defaults: Defaults, target: Rate?) {
+fn convert(texts: [Text], defaults: Defaults, target: WrittenRate?) {
   tables = texts.map(text => {
     value = read_value(text, defaults)
     report.conversion(value, target, defaults.gauge) catch e {
@@ -74,7 +74,7 @@ fn convert(texts: [Text], defaults: Defaults, target: Rate?) {
   print(tables.join("\n"))
 }
 
-fn sum(first: Text, operation: Operation, others: [Text], given: Defaults, target: Rate?) {
+fn sum(first: Text, operation: Operation, others: [Text], given: Defaults, target: WrittenRate?) {
   defaults = sums.defaults_for([first] + others, given)
   start = read_value(first, defaults)
   terms = others.map(text => read_value(text, defaults))
@@ -122,7 +122,7 @@ fn add_shot(edit output: Text, line: [u8], defaults: Defaults, layout: ShotLayou
 
 fn run(options: Options) {
   defaults = Defaults { rate: read_rate("--rate", options.rate), gauge: options.film }
-  target = read_rate("--to", options.to)?.rate
+  target = read_rate("--to", options.to)
   match options.command {
     :convert(texts) => convert(texts, defaults, target)
     :add(first, others) => sum(first, :add, others, defaults, target)

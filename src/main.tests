@@ -43,9 +43,14 @@ test "--to shows the frame that a value lands on, or the two that it lands betwe
   })
 }
 
-test "a bare 29.97 after --to is non-drop, even for a drop-frame value" with scenarios {
+test "only ndf after --to makes a drop-frame value non-drop" with scenarios {
   with_tool(() => {
     expect run_command("convert '00:01:00;02' -r 29.97 --to 29.97") == prints("""
+              rate     timecode     frame    35mm  seconds
+      value   29.97df  00:01:00;02   1800  112+08   60.060
+      equals  29.97df  00:01:00;02   1800  112+08   60.060
+      """)
+    expect run_command("convert '00:01:00;02' -r 29.97 --to 29.97ndf") == prints("""
               rate      timecode     frame    35mm  seconds
       value   29.97df   00:01:00;02   1800  112+08   60.060
       equals  29.97ndf  00:01:00:00   1800  112+08   60.060
@@ -637,6 +642,15 @@ test "a bare --to follows each shot" with scenarios {
         frames              216000       216240          240       215984       216256
         35mm              13500+00     13515+00        15+00     13499+00     13516+00
       """)
+  })
+}
+
+test "drop-frame carries from one speed to another, but not through 24" with scenarios {
+  with_tool(() => {
+    expect printed_lines("convert '00:00:00;000@119.88' --to 29.97")[2]
+      .starts_with("equals 29.97df")
+    expect printed_lines("add 0@59.94 0+00@29.97df --to 29.97")[4].starts_with("equals 29.97df")
+    expect printed_lines("add 0@24 0+00@29.97df --to 29.97")[4].starts_with("equals 29.97ndf")
   })
 }
 

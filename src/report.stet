@@ -4,16 +4,16 @@ import ./columns { Columns }
 import ./footage { Gauge }
 import ./instants { Instant }
 import ./ranges { Conversion }
-import ./rates { Rate }
+import ./rates { Rate, WrittenRate }
 import ./shots { OutPoint, Shot }
 import ./sums { Operation }
 import ./values { Value }
 
 // Shows one value in each notation, and where it lands at the target rate if there is one.
-pub fn conversion(value: Value, target: Rate?, gauge: Gauge) -> Text {
+pub fn conversion(value: Value, target: WrittenRate?, gauge: Gauge) -> Text {
   var sheet = Sheet { gauge }
   sheet.add_value("value", value)
-  if target is some(rate) {
+  if target?.resolve(value.rate.is_drop_frame) is some(rate) {
     sheet.add_landing("equals", Instant.of(value.frame, value.rate), rate)
   }
 
@@ -26,7 +26,7 @@ pub fn sum(
   first: Value,
   operation: Operation,
   others: [Value],
-  target: Rate?,
+  target: WrittenRate?,
   gauge: Gauge,
 ) -> Text {
   var sheet = Sheet { gauge }
@@ -35,7 +35,10 @@ pub fn sum(
 
   total = sums.total(first, operation, others)
   sheet.add_landing("equals", total, first.rate)
-  if target is some(rate) { sheet.add_landing("equals", total, rate) }
+  if target?.resolve(first.rate.is_drop_frame) is some(rate) {
+    sheet.add_landing("equals", total, rate)
+  }
+
   sheet.text()
 }
 
@@ -75,14 +78,14 @@ fn Sheet.text(self) -> Text {
   unicode.format_table([heading] + @rows, alignments) + @notes
 }
 
-pub data ShotLayout { handles: Size, out_point: OutPoint, target: Rate?, gauge: Gauge }
+pub data ShotLayout { handles: Size, out_point: OutPoint, target: WrittenRate?, gauge: Gauge }
 
 // Shows a shot's range, its length and its range with handles, and the same at the target rate if
 // there is one.
 pub fn shot_table(shot: Shot, layout: ShotLayout) -> Text {
   own = columns.at_own_rate(shot.range, layout.handles, layout.out_point)
   var rows = range_rows(shot.name, own, layout), note = ""
-  if layout.target is some(rate) {
+  if layout.target?.resolve(shot.range.rate.is_drop_frame) is some(rate) {
     (converted, conversion) = columns.at_rate(shot.range, layout.handles, layout.out_point, rate)
     rows.append(range_rows(shot.name, converted, layout))
     note = rounding_note(conversion)
