@@ -20,11 +20,20 @@ pub data WrittenRate { rate: Rate, states_numbering: Bool }
 
 // Whether it's 29.97, 59.94 or 119.88 with no df or ndf, and so could be either.
 pub fn WrittenRate.is_bare(self) -> Bool {
+  claim result == (not @states_numbering and has_two_numberings(@rate))
+
+  proof lowest_terms_are_unique(@rate.numerator, @rate.denominator, 30000, 1001)
+  proof lowest_terms_are_unique(@rate.numerator, @rate.denominator, 60000, 1001)
+  proof lowest_terms_are_unique(@rate.numerator, @rate.denominator, 120000, 1001)
   not @states_numbering and has_drop_frame_form(@rate.numerator, @rate.denominator)
 }
 
 // The rate that's meant. A bare one is drop-frame if what it comes with is.
 pub fn WrittenRate.resolve(self, is_with_drop_frame: Bool) -> Rate {
+  claim is_same_speed(result, @rate)
+  claim if @states_numbering { result == @rate }
+  claim result.is_drop_frame == (@rate.is_drop_frame or (@is_bare() and is_with_drop_frame))
+
   if is_with_drop_frame and @is_bare() { Rate { ..@rate, is_drop_frame: true } } else { @rate }
 }
 
@@ -86,6 +95,18 @@ pub spec fn is_same_speed(a: Rate, b: Rate) -> Bool {
   a.numerator * b.denominator == b.numerator * a.denominator
 }
 
+// Whether it runs at 29.97, 59.94 or 119.88, however its ratio is written.
+pub spec fn has_two_numberings(rate: Rate) -> Bool {
+  (above, below) = (1001 * rate.numerator, 1000 * rate.denominator)
+  above == 30 * below or above == 60 * below or above == 120 * below
+}
+
+pub spec fn ends_with_ndf(text: Str) -> Bool { text.lower_ascii().ends_with("ndf") }
+
+pub spec fn ends_with_df(text: Str) -> Bool {
+  text.lower_ascii().ends_with("df") and not ends_with_ndf(text)
+}
+
 pub Rate is Shown {
   fn text(self) -> Text {
     speed = if decimal_names.first_where(((_, rate)) => @has_speed_of(rate)) is some((name, _)) {
@@ -103,6 +124,12 @@ pub Rate is Shown {
 
 // Reads a rate such as 24, 23.976, 24000/1001, 29.97df or 29.97ndf.
 pub fn parse(text: Str) -> WrittenRate {
+  claim if succeeds {
+    result.states_numbering == (ends_with_df(text) or ends_with_ndf(text))
+  }
+
+  claim if succeeds { result.rate.is_drop_frame == ends_with_df(text) }
+
   lower = text.lower_ascii()
   if lower.strip_suffix("ndf") is some(speed) {
     WrittenRate { rate: parse_speed(speed), states_numbering: true }

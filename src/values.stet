@@ -56,6 +56,11 @@ pub fn parse(text: Str, defaults: Defaults) -> Value {
           or (written.is_bare() and defaults.is_among_drop_frame))
   }
 
+  // A df or an ndf is never taken the other way.
+  claim if succeeds and written_rate(text, defaults) returns written and written.states_numbering {
+    result.rate == written.rate
+  }
+
   // However a timecode is spelled, its label is one that its rate has, and it names that frame.
   claim if succeeds and is_timecode(text.cut('@').0) {
     body = text.cut('@').0
