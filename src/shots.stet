@@ -1,7 +1,9 @@
 // Shot lists, which have a line such as "sh010 01:00:00:00 01:00:04:00" for each shot.
+part proofs/shot_lists
+
 import ./frames { Frame, max_frame }
 import ./ranges { Range }
-import ./rates { Rate, is_same_speed }
+import ./rates { Rate, has_two_numberings, is_same_speed }
 import ./values { Defaults, Value }
 
 pub data Shot { name: Text, range: Range }
@@ -129,6 +131,11 @@ fn parse_range(in_text: Str, out_text: Str, defaults: Defaults, out_point: OutPo
 
   claim if succeeds and values.is_timecode(out_text) {
     result.rate == values.parse(out_text, defaults).rate
+  }
+
+  // With no timecode, it's numbered as its in point is.
+  claim if succeeds and not values.is_timecode(in_text) and not values.is_timecode(out_text) {
+    result.rate == values.parse(in_text, defaults).rate
   }
 
   // Two points at one rate, in order and with a frame or more to them, are accepted.

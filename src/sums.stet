@@ -1,5 +1,6 @@
 // Adding and subtracting values, whose rates may differ.
 import ./instants { Instant }
+import ./rates { has_two_numberings }
 import ./values { Defaults, Value }
 
 pub table Operation | symbol: Str | sign: Int {
@@ -10,6 +11,20 @@ pub table Operation | symbol: Str | sign: Int {
 // The defaults that each of a sum's values is read with.
 pub fn defaults_for(texts: [Text], given: Defaults) -> Defaults {
   Defaults { ..given, is_among_drop_frame: texts.any(text => values.says_drop_frame(text, given)) }
+}
+
+// If one of a sum's values is drop-frame, another is only non-drop if it was written with ndf.
+pub proof fn nothing_slips_into_non_drop(texts: [Text], given: Defaults, one: Size, other: Size) {
+  require one < texts.size, other < texts.size
+
+  spec defaults = defaults_for(texts, given)
+
+  claim if values.parse(texts[one], defaults) returns first
+      and first.rate.is_drop_frame
+      and values.parse(texts[other], defaults) returns second
+      and has_two_numberings(second.rate) {
+    second.rate.is_drop_frame != values.says_non_drop(texts[other], given)
+  }
 }
 
 // Adds each of `others` to `first`, or takes each from it.

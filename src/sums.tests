@@ -1,5 +1,3 @@
-import ./rates
-
 // The total of these values, as a frame at 48.
 fn total_at_48(operation: Operation, texts: Str) -> Int {
   terms = texts.words().map(text => values.parse(text, Defaults {}))

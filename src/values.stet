@@ -1,5 +1,5 @@
 // The ways that people write a frame: 01:02:03;04, 1001 or 90+08, each with a rate after an @.
-part proofs/reading_back
+part proofs/numbering, proofs/reading_back
 
 import ./footage { Footage, Gauge }
 import ./frames { Frame, TooManyFrames }
@@ -99,8 +99,21 @@ fn written_rate(text: Str, defaults: Defaults) -> WrittenRate {
 // Whether a semicolon or df makes this value drop-frame. One that's bad in some other way still
 // counts, so that mending it doesn't bring more bad lines to light.
 pub fn says_drop_frame(text: Str, defaults: Defaults) -> Bool {
+  claim if parse(text, Defaults { ..defaults, is_among_drop_frame: false }) returns alone {
+    result == alone.rate.is_drop_frame
+  }
+
   written = written_rate(text, defaults) catch _ { return false }
   written.rate.is_drop_frame or (written.is_bare() and text.cut('@').0.has(';'))
+}
+
+// Whether its own rate, or else the default one, was written with ndf.
+pub spec fn says_non_drop(text: Str, defaults: Defaults) -> Bool {
+  match text.cut('@').1 {
+    some(name) => rates.ends_with_ndf(name)
+    none =>
+      defaults.rate is some(written) and written.states_numbering and not written.rate.is_drop_frame
+  }
 }
 
 const separators = ascii_set(":;")

@@ -1,0 +1,19 @@
+// What a drop-frame value does to the others in its sum or its list.
+part of values
+
+// It never moves one of them, and only gets one refused that has just colons and a bare rate.
+pub proof fn only_colons_at_a_bare_rate_are_refused(text: Str, given: Defaults) {
+  spec alone = Defaults { ..given, is_among_drop_frame: false }
+  spec among = Defaults { ..given, is_among_drop_frame: true }
+  spec body = text.cut('@').0
+
+  claim if parse(text, alone) returns value {
+    if is_timecode(body) and not value.rate.is_drop_frame and written_rate(text, given).is_bare() {
+      parse(text, among) fails
+    } else {
+      parse(text, among) returns same and same.frame == value.frame
+    }
+  }
+
+  claim if parse(text, among) returns _ { parse(text, alone) returns _ }
+}
