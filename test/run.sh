@@ -24,6 +24,14 @@ expect_same "$(grep -c ' at 29.97df  ' out)" 86400
 expect_same "$(last_row timecode)" \
   " timecode 23:59:59;02 00:00:00;03+1d 00:00:01;01 23:59:59;02 00:00:00;03+1d"
 
+# One drop-frame shot at the very end numbers all those before it, and gets any colons refused.
+{ cat day.txt; echo 'last 01:00:00;00 01:00:04;00'; } > frames.txt
+run 0 "$PROGRAM" shots frames.txt --rate 29.97 --to 59.94
+expect_same "$(grep -c ' at 29.97df  ' out) $(grep -c ' at 59.94df  ' out)" "86401 86401"
+sed 's/ 0 24$/ 00:00:00:00 24/' frames.txt > colons.txt
+run 1 "$PROGRAM" shots colons.txt --rate 29.97
+expect_same "$(cut -d ' ' -f 2-4 err | tr '\n' ' '; cat out)" "line 1: 00:00:00:00: 1 bad line, "
+
 # 24,000 frames at 23.976, added one at a time, take exactly 1,001 seconds.
 run 0 "$PROGRAM" add $(yes 1 | head -n 24000) --rate 23.976 --to 25
 expect_same "$(last_row equals)" "equals 25 00:16:41:00 25025 1564+01 1001.000"
