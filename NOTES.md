@@ -1,27 +1,5 @@
 # Notes
 
-## Open questions
-SPEC.md doesn't settle these. Each says what the program does until the owner decides.
-
-- **Is a shot's out point part of the shot?** No, as in an edit decision list. Animators often
-  give the last frame instead, so `--inclusive` reads and prints that.
-- **How many spare frames?** 8 at each end, counted at the shot's own rate, unless `--handles`
-  gives another number.
-- **Does a change of rate keep the time or the frames?** The time that has passed since
-  00:00:00:00, which is frame 0 at every rate. So 01:00:00:00 at 23.976 is 3.6 seconds past
-  01:00:00:00 at 24. Playing the same frames faster or slower isn't modeled.
-- **What's the label of a frame outside the day?** The label wraps at midnight, and the day is
-  written after it, as in `00:00:01:00+1d` or `23:59:59:16-1d`. Nothing is cut off at frame 0.
-- **Which film?** 35 mm with 16 frames to the foot, unless `--film 16mm` asks for 40. Formats
-  whose foot isn't a whole number of frames, such as 3-perf, aren't offered.
-- **Should drop-frame be reset to the clock each midnight?** It isn't. Every day has the same number
-  of frames, so the labels gain 0.0864 seconds a day, which is 2.6 frames at 29.97.
-- **What's a timecode at a rate such as 12.5 or 1/2?** A second of it has the next whole number of
-  labels, as at 23.976. So 01:00:00:00 at 12.5 is 3,744 seconds. The labels could follow the clock
-  instead, or be left out at such rates.
-- **May a shot's name begin with #?** No. `#10 1001 1100` is a comment, and is passed over without a
-  word. If shots are named that way, a comment could need a space after its #.
-
 ## Rules that must always hold
 1. Every frame of a day has exactly one label, every label names exactly one frame, and a later
    frame has a later label.
@@ -39,6 +17,16 @@ SPEC.md doesn't settle these. Each says what the program does until the owner de
 10. A timecode or a `--to` that was written with `df` or `ndf` is never taken the other way.
 
 ## Other rules
+- A shot's out point isn't part of the shot, as in an edit decision list, unless `--inclusive` is
+  given.
+- A shot has 8 spare frames at each end, counted at its own rate, unless `--handles` is given.
+- A change of rate keeps the time since 00:00:00:00, which is frame 0 at every rate, and not the
+  frames. So 01:00:00:00 at 23.976 is 3.6 seconds past 01:00:00:00 at 24.
+- A label wraps at midnight, with its day after it, as in `00:00:01:00+1d` or `23:59:59:16-1d`.
+  Nothing is cut off at frame 0.
+- Film is 35 mm with 16 frames to the foot, or with `--film 16mm`, 16 mm with 40.
+- Drop-frame isn't reset at midnight. Every day has the same number of frames, so the labels gain
+  0.0864 seconds a day, which is 2.6 frames at 29.97.
 - A bare rate is 29.97, 59.94 or 119.88, however it's spelled, with no `df` or `ndf`. It's
   drop-frame for a timecode with a semicolon, and for a frame number or a film length in a sum or a
   list that has a drop-frame value. Any other value at it is non-drop.
@@ -51,7 +39,8 @@ SPEC.md doesn't settle these. Each says what the program does until the owner de
 - `30df` is refused, since people use it both for 29.97 and for a true 30.
 - The decimal rates are 11.988, 12.5, 14.985, 23.976 (or 23.98), 29.97, 47.952 (or 47.95), 59.94 and
   119.88, and whole ones such as 24.000. Any other has to be written as a ratio.
-- At a rate that isn't whole, a second of timecode has the next whole number of labels.
+- At a rate that isn't whole, a second of timecode has the next whole number of labels. So
+  01:00:00:00 at 12.5 is 3,744 seconds.
 - Leading zeros don't matter, in a value or a rate. Any of a timecode's separators may be the semicolon.
 - A length's timecode is the label of the frame that far from frame 0. So one drop-frame minute of
   1,800 frames is 00:01:00;02, and a negative total wraps to the day before.
@@ -59,6 +48,7 @@ SPEC.md doesn't settle these. Each says what the program does until the owner de
 - A shot list's lines may end with LF, CR LF, a lone CR or any other Unicode line break.
 - A byte-order mark at the start of any line is ignored, so lists can be joined with `cat`.
 - A shot's line is exactly three words. A word that begins with # starts a comment.
+- A shot's name can't begin with #, since that line is a comment.
 - A shot's two ends have to run at the same speed. If both are timecodes, both or neither have to be
   drop-frame. The shot is numbered as its timecodes are, or else as its in point is.
 - A shot with no frames, or whose out point is before its in point, is refused. One that crosses

@@ -36,7 +36,8 @@ Build it with `stet release -o out/timecode`, and put out/ on your PATH.
     Rounding outward at 25 adds 1/24 of a frame before the shot and 19/24 after it.
 
 `add` works as `subtract` does. Their values may have different rates, and the total is shown at the
-first one's. `shots` reads standard input if there's no file.
+first one's. `shots` reads standard input if there's no file. A word that begins with # starts a
+comment, so a shot's name can't begin with #: that line is passed over.
 
 | To write | Use |
 |-|-|
