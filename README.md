@@ -55,6 +55,11 @@ comment, so a shot's name can't begin with #: that line is passed over.
 | `--handles FRAMES` | Gives shots this many spare frames at each end, and not 8 |
 | `--inclusive` | Reads and prints a shot's last frame, and not the first frame after it |
 
+A *bare* rate is 29.97, 59.94 or 119.88 with no `df` or `ndf`. If any value in a sum or a shot list
+is drop-frame, so are its frame numbers and film lengths at a bare rate. A timecode there with only
+colons and a bare rate is refused, so write `df` or `ndf` after its rate to say which you mean. A
+bare `--to` is drop-frame just when the value, total or shot that it converts is.
+
 It exits with 1 for a bad value or shot, 2 for a bad command line or a file that can't be read, and
 3 if its results couldn't be written. A closed pipe, as with `| head`, ends it quietly with 141.
 NOTES.md has the finer rules.
@@ -75,8 +80,21 @@ These hold for every rate and every frame, up to the 10^18 frames that can be co
 - A timecode, a frame number or a film length that's printed reads back as the same frame, given the
   same rate and film. Reading back the name of the rate is only tested.
 - A value runs at the speed after its `@`, or else at the default one. It's drop-frame just when
-  that rate or a semicolon says so.
+  that rate or a semicolon says so, or the rate is bare and it's read among drop-frame values.
 - A rate is kept in lowest terms, and two count as one speed exactly when their ratios are equal.
+
+**Drop-frame and non-drop**
+
+These are proved of the steps that read a sum's values, a list's lines and a rate. That each command
+puts those steps together rightly is only tested.
+- If one value of a sum is drop-frame, any other at 29.97, 59.94 or 119.88 is too, unless it has
+  `ndf`. If one shot of a list is drop-frame, any other at those speeds is too, unless its timecodes
+  have `ndf`, or it has none and its in point does.
+- Being among drop-frame values never changes which frame a value names, and gets just the timecodes
+  with only colons and a bare rate refused. That nothing changes without such a value is only tested.
+- Each line of a list is read the same way in any order of the lines.
+- A value or a `--to` with `df` or `ndf` is read that way, and a shot is numbered as its timecodes
+  are, or else as its in point is. That a bare `--to` follows what it converts is only tested.
 
 **Sums and changes of rate**
 - A total is exactly the first value with each of the others added, or each taken away, at any mix
@@ -115,5 +133,6 @@ program would stop before it printed a wrong one. That they're in lowest terms i
   point in the seconds column.
 
 The tests compare every word that `convert`, `add`, `subtract` and `shots` print with a plain model
-(src/model.tests), for drawn values in every notation, at ten rates and on both films. They also
-compare a whole day's labels with a counter. test/run.sh runs the built program on long inputs.
+(src/model.tests), for drawn values in every notation, at twelve rates and on both films, and with
+bare rates among drop-frame and non-drop ones. They also reorder a list's lines, and compare a whole
+day's labels with a counter. test/run.sh runs the built program on long inputs.
