@@ -77,8 +77,8 @@ These hold for every rate and every frame, up to the 10^18 frames that can be co
 **Values and rates**
 - A foot is 16 frames of 35 mm or 40 of 16 mm, and a film length names the frame that many feet and
   frames from 0.
-- A timecode, a frame number or a film length that's printed reads back as the same frame, given the
-  same rate and film. Reading back the name of the rate is only tested.
+- A timecode, a frame number or a film length that's printed reads back on its own as the same frame,
+  given the same rate and film. Reading back the name of the rate is only tested.
 - A value runs at the speed after its `@`, or else at the default one. It's drop-frame just when
   that rate or a semicolon says so, or the rate is bare and it's read among drop-frame values.
 - A rate is kept in lowest terms, and two count as one speed exactly when their ratios are equal.
@@ -104,7 +104,8 @@ puts those steps together rightly is only tested.
 
 **Shots**
 - A shot's range is the in and out points on its line, with or without `--inclusive`, at the speed
-  of both. A line of three words is accepted if its points are at one rate and hold a frame or more.
+  of both. A line of three words is accepted if its points are good values at one rate, and hold a
+  frame or more.
 - Only a blank line or a comment is passed over, no other word is ignored, and a comment is never
   read as a shot. Each line that's read adds its shot to the output, and no shots are printed if
   one is bad. Cutting the list into lines, going through them all and printing that output are only
