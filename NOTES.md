@@ -9,21 +9,36 @@
    frames is shown as that, and not rounded to one of them.
 5. Converting a shot to another rate loses none of it, and adds less than a frame at each end.
 6. A shot always gets all of its spare frames, at both ends.
-7. A timecode, a frame number or a film length that's printed reads back as the same frame.
+7. A timecode, a frame number or a film length that's printed reads back as the same frame. A place
+   does so given the rate, start and first frame that it was printed with.
 8. No sum or list takes one timecode as drop-frame and another as non-drop at 29.97, 59.94 or
    119.88, unless `ndf` was written.
 9. Putting a list's lines in another order never changes a shot's table, or whether the list is
    refused.
 10. A timecode or a `--to` that was written with `df` or `ndf` is never taken the other way.
+11. A moment is exactly as long after the `--to` start as it was after the start.
+12. Moving a shot and its start by the same number of frames never changes its frame numbers, feet,
+    lengths or rounding.
 
 ## Other rules
 - A shot's out point isn't part of the shot, as in an edit decision list, unless `--inclusive` is
   given.
 - A shot has 8 spare frames at each end, counted at its own rate, unless `--handles` is given.
-- A change of rate keeps the time since 00:00:00:00, which is frame 0 at every rate, and not the
-  frames. So 01:00:00:00 at 23.976 is 3.6 seconds past 01:00:00:00 at 24.
+- A place is a value given to `convert`, a sum's first value, its total, or a shot's in, out or
+  handle point. Its frame number, feet and seconds count from the start, which is `--first-frame`,
+  0+00 and 0.000 seconds. Its timecode doesn't depend on the start.
+- A length is a shot's length, the handles, or any value in a sum after the first. It counts from
+  zero, whatever the start.
+- A change of rate keeps the time since the start, and not the frames. So with no `--start`,
+  01:00:00:00 at 23.976 is 3.6 seconds past 01:00:00:00 at 24.
+- A start is read at the rate and numbering of each value of `convert`, a sum's first value, each
+  shot, or the `--to` rate. Both ends of a shot count from the one start, numbered as the shot is.
+- A start never makes anything drop-frame, and is never refused for having only colons. One with a
+  semicolon is refused where the numbering is non-drop, unless it's only carried over to `--to`.
+- A start that isn't a timecode, has an `@`, or has hours, minutes or seconds out of range is a bad
+  command line. Its frames and its day are only judged at a rate, so there it's a bad value or line.
 - A label wraps at midnight, with its day after it, as in `00:00:01:00+1d` or `23:59:59:16-1d`.
-  Nothing is cut off at frame 0.
+  Nothing is cut off at frame 0 or at the start.
 - Film is 35 mm with 16 frames to the foot, or with `--film 16mm`, 16 mm with 40.
 - Drop-frame isn't reset at midnight. Every day has the same number of frames, so the labels gain
   0.0864 seconds a day, which is 2.6 frames at 29.97.
@@ -42,8 +57,8 @@
 - At a rate that isn't whole, a second of timecode has the next whole number of labels. So
   01:00:00:00 at 12.5 is 3,744 seconds.
 - Leading zeros don't matter, in a value or a rate. Any of a timecode's separators may be the semicolon.
-- A length's timecode is the label of the frame that far from frame 0. So one drop-frame minute of
-  1,800 frames is 00:01:00;02, and a negative total wraps to the day before.
+- A length's timecode is the label of the frame that far from 00:00:00:00. So one drop-frame minute
+  of 1,800 frames is 00:01:00;02, and a negative length wraps to the day before.
 - The seconds column is the only rounded number. It's to the nearest millisecond.
 - A shot list's lines may end with LF, CR LF, a lone CR or any other Unicode line break.
 - A byte-order mark at the start of any line is ignored, so lists can be joined with `cat`.
@@ -56,3 +71,5 @@
 - With `--to`, handles are added first and that range is then rounded outward.
 - If any line of a shot list is bad, every bad line is reported and no shots are printed.
 - A frame number or length beyond 10^18 is refused, and so is a rate's term beyond 32 bits.
+- So is a place whose frame number would be beyond 10^18, or that's more than 10^18 frames from the
+  start or from 00:00:00:00, since it couldn't be read back.
