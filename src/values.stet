@@ -155,6 +155,18 @@ fn parse_timecode(text: Str, rate: Rate) -> Frame {
   timecodes.frame_of(Timecode { day, label }, rate)
 }
 
+// Reads a timecode that has no rate yet. It returns none if its frames or its day are too many to
+// count, since only a rate can refuse those.
+pub fn parse_without_rate(text: Str) -> Timecode? {
+  day_at = text.find_in(signs) else text.size
+  (clock, some(last)) =
+    text[..day_at].replace(";", ":").cut_last(':') else fail ValueError.malformed
+  whole_second = parse_label("{clock}:0")
+  frame = Size.of(parse_count(last)) catch TooManyFrames(_) { none }
+  day = parse_day(text[day_at..]) catch TooManyFrames(_) { return none }
+  Timecode { day, label: Label { ..whole_second, frames: try frame } }
+}
+
 fn parse_label(text: Str) -> Label {
   fields = text.split_in(separators).map(field => parse_count(field))
   [hours, minutes, seconds, frame] = fields else fail ValueError.malformed

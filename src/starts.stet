@@ -1,0 +1,54 @@
+// The first frame of a reel, which places are counted from.
+must only panic explicitly
+
+import ./frames { Frame, TooManyFrames, max_frame }
+import ./labels { Label }
+import ./rates { Rate }
+import ./timecodes { Timecode }
+import ./values { ValueError }
+
+pub type FirstFrame = Int where 0 <= it <= max_frame
+
+// A start as it was given. Which frame it names depends on the rate that it's used at.
+pub data Start {
+  written: Text = "00:00:00:00",
+  timecode: Timecode? = midnight,  // none if it's too large to count at any rate
+  needs_drop_frame: Bool = false,
+  number: FirstFrame = 0,
+}
+
+const midnight = Timecode { day: 0, label: Label { hours: 0, minutes: 0, seconds: 0, frames: 0 } }
+
+// A start at one rate: how many frames it is after 00:00:00:00, and the number that it goes by.
+pub data Origin { frame: Frame = 0, number: FirstFrame = 0 }
+
+pub type StartError = not_a_timecode | has_rate | unusable(Text, Rate, Text)
+
+pub StartError is Shown {
+  fn text(self) -> Text {
+    match self {
+      :not_a_timecode => "a start is a timecode, such as 01:00:00:00"
+      :has_rate => "a start has no @, since it's read at the rate of what it's used with"
+      :unusable(written, rate, reason) => "the start {written} can't be used at {rate}: {reason}"
+    }
+  }
+}
+
+pub fn parse(text: Str, number: FirstFrame) -> Start {
+  if text.has('@') { fail StartError.has_rate }
+  timecode = values.parse_without_rate(text) catch ValueError.malformed {
+    fail StartError.not_a_timecode
+  }
+
+  Start { written: text, timecode, needs_drop_frame: text.has(';'), number }
+}
+
+pub fn Start.at(self, rate: Rate) -> Origin {
+  frame = @frame_at(rate) catch e { fail StartError.unusable(@written, rate, "{e}") }
+  Origin { frame, number: @number }
+}
+
+fn Start.frame_at(self, rate: Rate) -> Frame {
+  if @needs_drop_frame and not rate.is_drop_frame { fail ValueError.not_drop_frame }
+  timecodes.frame_of(@timecode else fail TooManyFrames {}, rate)
+}

@@ -1,0 +1,42 @@
+fn frame(text: Str, rate: Str) -> Int { parse(text, 0).at(rates.parse(rate).rate).frame }
+
+test frame {
+  "00:00:00:00", "24"       => 0
+  "01:00:00:00", "23.976"   => 86_400
+  "01:00:00:00", "29.97ndf" => 108_000
+  "01:00:00:00", "29.97df"  => 107_892
+  "01:00:00;00", "29.97df"  => 107_892
+  "1;2:003:4", "29.97df"    => 111_582
+  "23:59:50:00-1d", "25"    => -250
+  "00:00:00:00+1d", "24"    => 2_073_600
+}
+
+test "a start has to be a timecode with no rate" {
+  text = each("", "x", "1001", "90+08", "1:2:3", "1:2:3:", "1:2:3:4:5", "-1:0:0:0", "1:0:0:0+1")
+  expect parse(text, 0) fails StartError.not_a_timecode
+  expect parse(each("01:00:00:00@24", "01:00:00:00@"), 0) fails StartError.has_rate
+  expect parse("24:00:00:00", 0) fails ValueError.bad_hours
+  expect parse("00:60:00:00", 0) fails ValueError.bad_minutes
+  expect parse("00:00:60:00", 0) fails ValueError.bad_seconds
+}
+
+test "a start is refused at a rate that doesn't have it" {
+  (text, rate) = each(
+    ("01:00:00:24", "24"),
+    ("01:01:00:00", "29.97df"),
+    ("01:00:00;00", "29.97"),
+    ("01;00:00:00", "24"),
+  )
+  expect frame(text, rate) fails StartError.unusable(_, _, _)
+}
+
+const huge = "99999999999999999999"
+
+test "frames or days that are too many to count are only refused at a rate" {
+  text = each("0:0:0:{huge}", "0:0:0:{max_frame}", "0:0:0:0+{huge}d", "0:0:0:0-{max_frame}d")
+  expect frame(text, "24") fails StartError.unusable(_, _, _)
+  expect parse(
+    each("0:0:0:{huge}+d", "0:0:0:x+{huge}d", "0:{huge}"),
+    0,
+  ) fails StartError.not_a_timecode
+}
