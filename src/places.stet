@@ -1,0 +1,44 @@
+// Places in a reel. Each is kept as the frames since the start, which are negative before it.
+must only panic explicitly
+
+import ./footage { Gauge }
+import ./frames { Frame }
+import ./starts { Origin, Start }
+import ./values { Defaults, Value }
+
+pub type Notation = timecode | number | footage
+
+// Reads a value as a place, with the start at the value's own rate and numbering.
+pub fn parse(text: Str, defaults: Defaults, start: Start) -> Value {
+  Value { frame, rate } = values.parse(text, defaults)
+  Value { frame: since_start(frame, notation_of(text), start.at(rate)), rate }
+}
+
+pub fn notation_of(text: Str) -> Notation {
+  body = text.cut('@').0
+  if values.is_timecode(body) { :timecode } else if body.has('+') { :footage } else { :number }
+}
+
+// How far from the start a place is, given what it reads as when it's counted from zero.
+pub fn since_start(written: Frame, notation: Notation, origin: Origin) -> Frame {
+  frames.checked(written - start_in(notation, origin))
+}
+
+// A place is refused if it's too large to be read back in this notation.
+pub fn text(place: Value, notation: Notation, origin: Origin, gauge: Gauge) -> Text {
+  written = frames.checked(place.frame + start_in(notation, origin))
+  match notation {
+    :timecode => values.timecode_text(written, place.rate)
+    :number => "{written}"
+    :footage => "{footage.footage_of(written, gauge)}"
+  }
+}
+
+// What the start itself reads as.
+fn start_in(notation: Notation, origin: Origin) -> Frame {
+  match notation {
+    :timecode => origin.frame
+    :number => origin.number
+    :footage => 0
+  }
+}
