@@ -1,4 +1,4 @@
-// Frame numbers. Frame 0 is at 00:00:00:00, and the frames before it are negative.
+// Counts of frames, from 00:00:00:00 or from a reel's start. The frames before that are negative.
 
 // The largest round number that leaves room in an Int to add or subtract two frame numbers.
 pub const max_frame = 1_000_000_000_000_000_000

@@ -3,7 +3,7 @@ import big { Integer }
 import ./frames { Frame, TooManyFrames, max_frame }
 import ./rates { Rate }
 
-// `ticks / ticks_per_second` seconds after frame 0.
+// `ticks / ticks_per_second` seconds after the start of a reel, which is frame 0 here.
 pub type Instant { pub readonly ticks: Integer, pub readonly ticks_per_second: Integer }
   claim @ticks_per_second.value() > 0
 

@@ -5,9 +5,11 @@ import cli
 import io
 import system
 import ./footage { Gauge }
+import ./places
 import ./rates { WrittenRate }
-import ./report { ShotLayout }
+import ./report { ShotLayout, Target }
 import ./shots
+import ./starts { FirstFrame, Start }
 import ./sums { Operation }
 import ./values { Defaults, Value }
 
@@ -17,9 +19,13 @@ import ./values { Defaults, Value }
 // number (1001) or feet and frames (90+08). Its rate follows an @, as in 1001@24.
 // A RATE is written as 24, 23.976, 29.97df, 29.97ndf or 24000/1001.
 data Options {
-  rate: Text?,          // the rate of values that have none of their own
-  to: Text?,            // also convert to this rate
-  film: Gauge = :mm35,  // the film that feet are counted on
+  rate: Text?,                  // the rate of values that have none of their own
+  to: Text?,                    // also convert to this rate
+  start: Text = "00:00:00:00",  // the label of the reel's first frame
+  first_frame: FirstFrame = 0,  // that frame's number
+  to_start: Text?,              // its label at the --to rate, if that isn't the same
+  to_first_frame: FirstFrame?,  // its number at the --to rate, if that isn't the same
+  film: Gauge = :mm35,          // the film that feet are counted on
   command: Command,
 }
 
@@ -37,7 +43,14 @@ data ShotOptions {
 type Values = List<Text> where it.size > 0
 
 Options is cli.Cli {
-  rate as "-r --rate RATE", to as "-t --to RATE", film as "--film GAUGE", command as "COMMAND"
+  rate as "-r --rate RATE",
+  to as "-t --to RATE",
+  start as "--start TIMECODE",
+  first_frame as "--first-frame N",
+  to_start as "--to-start TIMECODE",
+  to_first_frame as "--to-first-frame N",
+  film as "--film GAUGE",
+  command as "COMMAND"
 }
 
 ShotOptions is cli.Cli { handles as "--handles FRAMES" }
@@ -55,7 +68,29 @@ fn read_rate(option: Str, given: Text?) -> WrittenRate? {
   rates.parse(text) catch e { fail Failure.bad_option("{option} {text}: {e}") }
 }
 
-fn read_value(text: Str, defaults: Defaults) -> Value {
+fn read_start(option: Str, text: Str, number: FirstFrame) -> Start {
+  starts.parse(text, number) catch e { fail Failure.bad_option("{option} {text}: {e}") }
+}
+
+fn read_target(options: Options, start: Start) -> Target? {
+  rate = read_rate("--to", options.to) else {
+    if options.to_start is not none { fail Failure.bad_option("--to-start needs --to") }
+    if options.to_first_frame is not none { fail Failure.bad_option("--to-first-frame needs --to") }
+    return none
+  }
+
+  number = options.to_first_frame else start.number
+  match options.to_start {
+    some(text) => Target { rate, start: read_start("--to-start", text, number) }
+    none => Target { rate, start: start.carried_over(number) }
+  }
+}
+
+fn read_place(text: Str, defaults: Defaults, start: Start) -> Value {
+  places.parse(text, defaults, start) catch e { fail Failure.bad_value("{text}: {e}") }
+}
+
+fn read_length(text: Str, defaults: Defaults) -> Value {
   values.parse(text, defaults) catch e { fail Failure.bad_value("{text}: {e}") }
 }
 
@@ -63,10 +98,10 @@ fn print(text: Str) {
   io.with_stdout(add => add(text)) catch e { fail Failure.lost_output("output was lost: {e}") }
 }
 
-fn convert(texts: [Text], defaults: Defaults, target: WrittenRate?) {
+fn convert(texts: [Text], defaults: Defaults, start: Start, target: Target?) {
   tables = texts.map(text => {
-    value = read_value(text, defaults)
-    report.conversion(value, target, defaults.gauge) catch e {
+    place = read_place(text, defaults, start)
+    report.conversion(place, start, target, defaults.gauge) catch e {
       fail Failure.bad_value("{text}: {e}")
     }
   })
@@ -74,11 +109,18 @@ fn convert(texts: [Text], defaults: Defaults, target: WrittenRate?) {
   print(tables.join("\n"))
 }
 
-fn sum(first: Text, operation: Operation, others: [Text], given: Defaults, target: WrittenRate?) {
+fn sum(
+  first: Text,
+  operation: Operation,
+  others: [Text],
+  given: Defaults,
+  start: Start,
+  target: Target?,
+) {
   defaults = sums.defaults_for([first] + others, given)
-  start = read_value(first, defaults)
-  terms = others.map(text => read_value(text, defaults))
-  sheet = report.sum(start, operation, terms, target, defaults.gauge) catch e {
+  place = read_place(first, defaults, start)
+  lengths = others.map(text => read_length(text, defaults))
+  sheet = report.sum(place, operation, lengths, start, target, defaults.gauge) catch e {
     fail Failure.bad_value("the total: {e}")
   }
 
@@ -122,15 +164,16 @@ fn add_shot(edit output: Text, line: [u8], defaults: Defaults, layout: ShotLayou
 
 fn run(options: Options) {
   defaults = Defaults { rate: read_rate("--rate", options.rate), gauge: options.film }
-  target = read_rate("--to", options.to)
+  start = read_start("--start", options.start, options.first_frame)
+  target = read_target(options, start)
   match options.command {
-    :convert(texts) => convert(texts, defaults, target)
-    :add(first, others) => sum(first, :add, others, defaults, target)
-    :subtract(first, others) => sum(first, :subtract, others, defaults, target)
+    :convert(texts) => convert(texts, defaults, start, target)
+    :add(first, others) => sum(first, :add, others, defaults, start, target)
+    :subtract(first, others) => sum(first, :subtract, others, defaults, start, target)
     :shots(file, given) => list_shots(file, defaults, ShotLayout {
       handles: given.handles,
       out_point: if given.inclusive { :inclusive } else { :exclusive },
-      target,
+      target: target?.rate,
       gauge: options.film,
     })
   }

@@ -670,3 +670,162 @@ test "a --to with df or ndf does what it says, and gets no value refused" with s
       """)
   })
 }
+
+test "a place's frame number, feet and seconds count from the start" with scenarios {
+  with_tool(() => {
+    arguments = "convert 01:00:00:00 1101 6+04 00:59:58:00 --rate 24"
+      + " --start 01:00:00:00 --first-frame 1001"
+    expect run_command(arguments) == prints("""
+             rate  timecode     frame  35mm  seconds
+      value  24    01:00:00:00   1001  0+00    0.000
+
+             rate  timecode     frame  35mm  seconds
+      value  24    01:00:04:04   1101  6+04    4.167
+
+             rate  timecode     frame  35mm  seconds
+      value  24    01:00:04:04   1101  6+04    4.167
+
+             rate  timecode     frame   35mm  seconds
+      value  24    00:59:58:00    953  -3+00   -2.000
+      """)
+  })
+}
+
+test "the --to rate may have a start of its own, and the note counts from it" with scenarios {
+  with_tool(() => {
+    arguments = "convert 1043 --rate 23.976 --start 01:00:00:00 --first-frame 1001"
+      + " --to 44100 --to-start 00:00:00:00 --to-first-frame 0"
+    expect run_command(arguments) == prints("""
+               rate    timecode        frame     35mm  seconds
+      value    23.976  01:00:01:18      1043     2+10    1.752
+      between  44100   00:00:01:33152  77252  4828+04    1.752
+      and      44100   00:00:01:33153  77253  4828+05    1.752
+      At 44100 it lands 7/40 of the way from frame 77252 to 77253.
+      """)
+  })
+}
+
+test "a sum adds lengths to a place" with scenarios {
+  with_tool(() => {
+    arguments = "add 1025 00:00:02:00 6+08 12 --rate 24 --start 01:00:00:00 --first-frame 1001"
+      + " --to 25 --to-start 10:00:00:00"
+    expect run_command(arguments) == prints("""
+               rate  timecode     frame   35mm  seconds
+               24    01:00:01:00   1025   1+08    1.000
+      +        24    00:00:02:00     48   3+00    2.000
+      +        24    00:00:04:08    104   6+08    4.333
+      +        24    00:00:00:12     12   0+12    0.500
+      equals   24    01:00:07:20   1189  11+12    7.833
+      between  25    10:00:07:20   1196  12+03    7.800
+      and      25    10:00:07:21   1197  12+04    7.840
+      At 25 it lands 5/6 of the way from frame 1196 to 1197.
+      """)
+  })
+}
+
+test "a start may be on the day before" with scenarios {
+  with_tool(() => {
+    arguments = "subtract 00:00:00:00 12 --rate 25 --start 23:59:50:00-1d"
+    expect run_command(arguments) == prints("""
+              rate  timecode        frame   35mm  seconds
+              25    00:00:00:00       250  15+10   10.000
+      -       25    00:00:00:12        12   0+12    0.480
+      equals  25    23:59:59:13-1d    238  14+14    9.520
+      """)
+  })
+}
+
+test "a change of rate keeps the time since the start, and may renumber a reel" with scenarios {
+  with_tool(() => {
+    reel = "convert 01:00:00:00 --rate 23.976 --start 01:00:00:00 --first-frame 1001"
+    expect printed_lines("{reel} --to 25")[2] == "equals 25 01:00:00:00 1001 0+00 0.000"
+    expect printed_lines("{reel} --to 23.976 --to-first-frame 1")[2]
+      == "equals 23.976 01:00:00:00 1 0+00 0.000"
+  })
+}
+
+const semicolon_at_non_drop = "a semicolon marks drop-frame timecode, but the rate is non-drop"
+const skipped_label = "drop-frame skips that label, and starts that minute at frame 02"
+
+test "a start that a rate doesn't have exits with 1, and is named as it was written"
+    with scenarios {
+  with_tool(() => {
+    expect run_command("convert 100 --rate 24 --start 01:01:00:00 --to 29.97df")
+      == refuses(1, "100: the start 01:01:00:00 can't be used at 29.97df: {skipped_label}")
+    expect run_command("convert 100 --rate 29.97 --start '01:00:00;00'")
+      == refuses(1, "100: the start 01:00:00;00 can't be used at 29.97ndf: {semicolon_at_non_drop}")
+    expect run_command("convert 0@25 0@24 --start 1:0:0:24") == refuses(
+      1,
+      "0@24: the start 1:0:0:24 can't be used at 24: at 24 a second's frames run from 0 to 23",
+    )
+    expect run_command("add 0 1 --rate 24 --to 29.97 --to-start '1;0:0:0'") == refuses(
+      1,
+      "the total: the start 1;0:0:0 can't be used at 29.97ndf: {semicolon_at_non_drop}",
+    )
+  })
+}
+
+test "a start's semicolon is only ignored where the label is carried over" with scenarios {
+  with_tool(() => {
+    to = each("24", "29.97ndf")
+    reel = "convert 0 --rate 29.97df --start '01:00:00;00' --to {to}"
+    expect printed_lines(reel)[2] == "equals {to} 01:00:00:00 0 0+00 0.000"
+    expect run_command("{reel} --to-start '01:00:00;00'")
+      == refuses(1, "0: the start 01:00:00;00 can't be used at {to}: {semicolon_at_non_drop}")
+  })
+}
+
+test "a sum's start is only read at its first value's rate and numbering" with scenarios {
+  with_tool(() => {
+    expect printed_lines("add 0@30 24@24 --start 01:00:00:29")[3]
+      == "equals 30 01:00:01:29 30 1+14 1.000"
+    expect printed_lines(
+      "add 0 '00:00:01;00' --rate 29.97 --start {each("1:0:0:0", "'1:0:0;0'")}"
+    )[3] == "equals 29.97df 01:00:01;00 30 1+14 1.001"
+  })
+}
+
+test "a start or a first frame that's bad at every rate exits with 2" with scenarios {
+  with_tool(() => {
+    command = each("convert 1@24", "add 1@24 1@24", "subtract 1@24 1@24", "shots")
+    for option in ["--start", "--to-start"] {
+      for (text, reason) in [
+        ("1001", "a start is a timecode, such as 01:00:00:00"),
+        ("1:0:0:0@24", "a start has no @, since it's read at the rate of what it's used with"),
+        ("1:60:0:0", "minutes run from 0 to 59"),
+      ] {
+        expect run_command("{command} --to 25 {option} {text}")
+          == refuses(2, "{option} {text}: {reason}")
+      }
+    }
+
+    for option in ["--first-frame", "--to-first-frame"] {
+      for number in ["-1", "1.5", "x", "1000000000000000001", "99999999999999999999"] {
+        ran = run_command("{command} --to 25 {option} {number}")
+        expect ran.exit_code == 2 and ran.stdout == "" and ran.stderr.contains(option)
+      }
+    }
+
+    expect run_command("{command} --to-start 00:00:00:00") == refuses(2, "--to-start needs --to")
+    expect run_command("{command} --to-first-frame 0") == refuses(2, "--to-first-frame needs --to")
+  })
+}
+
+test "the largest first frame is accepted, and a frame number past it isn't" with scenarios {
+  with_tool(() => {
+    reel = "--rate 24 --first-frame 1000000000000000000"
+    expect printed_lines("convert 0+00 {reel}")[1]
+      == "value 24 00:00:00:00 1000000000000000000 0+00 0.000"
+    expect run_command("convert 0+01 {reel}")
+      == refuses(1, "0+01: that's more than 10^18 frames, which is too many to count")
+  })
+}
+
+test "each command's help lists the options for a start" with scenarios {
+  with_tool(() => {
+    help = run_command("{each("", "convert", "add", "subtract", "shots")} --help").stdout
+    for option in ["start TIMECODE", "first-frame N", "to-start TIMECODE", "to-first-frame N"] {
+      expect help.contains("  --{option}  ")
+    }
+  })
+}

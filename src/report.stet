@@ -3,40 +3,50 @@ import unicode { Align }
 import ./columns { Columns }
 import ./footage { Gauge }
 import ./instants { Instant }
+import ./places
 import ./ranges { Conversion }
 import ./rates { Rate, WrittenRate }
 import ./shots { OutPoint, Shot }
+import ./starts { Origin, Start }
 import ./sums { Operation }
 import ./values { Value }
 
-// Shows one value in each notation, and where it lands at the target rate if there is one.
-pub fn conversion(value: Value, target: WrittenRate?, gauge: Gauge) -> Text {
+// The rate to convert to, and the start there, which is the same moment as the other start.
+pub data Target { rate: WrittenRate, start: Start }
+
+// Shows one place in each notation, and where it lands at the target rate if there is one.
+pub fn conversion(place: Value, start: Start, target: Target?, gauge: Gauge) -> Text {
   var sheet = Sheet { gauge }
-  sheet.add_value("value", value)
-  if target?.resolve(value.rate.is_drop_frame) is some(rate) {
-    sheet.add_landing("equals", Instant.of(value.frame, value.rate), rate)
+  sheet.add_value("value", place, start.at(place.rate))
+  if target is some(to) {
+    rate = to.rate.resolve(place.rate.is_drop_frame)
+    sheet.add_landing("equals", Instant.of(place.frame, place.rate), rate, to.start.at(rate))
   }
 
   sheet.text()
 }
 
-// Adds or subtracts each of `others`. The total is shown at the first value's rate, and then at the
-// target rate if there is one. Both come from the exact total, so nothing is rounded twice.
+// Adds each of the lengths in `others` to a place, or takes each from it. The total is shown at the
+// place's rate, and then at the target rate if there is one. Both come from the exact total, so
+// nothing is rounded twice.
 pub fn sum(
   first: Value,
   operation: Operation,
   others: [Value],
-  target: WrittenRate?,
+  start: Start,
+  target: Target?,
   gauge: Gauge,
 ) -> Text {
+  origin = start.at(first.rate)
   var sheet = Sheet { gauge }
-  sheet.add_value("", first)
-  for other in others { sheet.add_value(operation.symbol, other) }
+  sheet.add_value("", first, origin)
+  for other in others { sheet.add_value(operation.symbol, other, Origin {}) }
 
   total = sums.total(first, operation, others)
-  sheet.add_landing("equals", total, first.rate)
-  if target?.resolve(first.rate.is_drop_frame) is some(rate) {
-    sheet.add_landing("equals", total, rate)
+  sheet.add_landing("equals", total, first.rate, origin)
+  if target is some(to) {
+    rate = to.rate.resolve(first.rate.is_drop_frame)
+    sheet.add_landing("equals", total, rate, to.start.at(rate))
   }
 
   sheet.text()
@@ -45,31 +55,32 @@ pub fn sum(
 // A table with a row for each value, and notes below it.
 type Sheet { gauge: Gauge, rows: List<List<Text>> = [], notes: Text = "" }
 
-fn Sheet.add_value(edit self, title: Str, value: Value) {
+fn Sheet.add_value(edit self, title: Str, value: Value, origin: Origin) {
   @rows.push([
     title,
     "{value.rate}",
-    values.timecode_text(value.frame, value.rate),
-    "{value.frame}",
-    "{footage.footage_of(value.frame, @gauge)}",
+    places.text(value, :timecode, origin, @gauge),
+    places.text(value, :number, origin, @gauge),
+    places.text(value, :footage, origin, @gauge),
     Instant.of(value.frame, value.rate).seconds_text(),
   ])
 }
 
 // Adds the frame that starts at this instant. If none does, it adds the frames on both sides.
-fn Sheet.add_landing(edit self, title: Str, instant: Instant, rate: Rate) {
+fn Sheet.add_landing(edit self, title: Str, instant: Instant, rate: Rate, origin: Origin) {
   landing = instant.land(rate)
+  before = Value { frame: landing.frame, rate }
   if landing.is_exact() {
-    @add_value(title, Value { frame: landing.frame, rate })
+    @add_value(title, before, origin)
     return
   }
 
-  next = landing.rounded_up()
-  @add_value("between", Value { frame: landing.frame, rate })
-  @add_value("and", Value { frame: next, rate })
-  @notes.add(
-    "At {rate} it lands {landing.past()} of the way from frame {landing.frame} to {next}.\n"
-  )
+  after = Value { frame: landing.rounded_up(), rate }
+  @add_value("between", before, origin)
+  @add_value("and", after, origin)
+  from = places.text(before, :number, origin, @gauge)
+  to = places.text(after, :number, origin, @gauge)
+  @notes.add("At {rate} it lands {landing.past()} of the way from frame {from} to {to}.\n")
 }
 
 fn Sheet.text(self) -> Text {

@@ -2,7 +2,6 @@
 must only panic explicitly
 
 import ./frames { Frame, TooManyFrames, max_frame }
-import ./labels { Label }
 import ./rates { Rate }
 import ./timecodes { Timecode }
 import ./values { ValueError }
@@ -11,15 +10,14 @@ pub type FirstFrame = Int where 0 <= it <= max_frame
 
 // A start as it was given. Which frame it names depends on the rate that it's used at.
 pub data Start {
-  written: Text = "00:00:00:00",
-  timecode: Timecode? = midnight,  // none if it's too large to count at any rate
-  needs_drop_frame: Bool = false,
-  number: FirstFrame = 0,
+  written: Text,
+  timecode: Timecode?,  // none if it's too large to count at any rate
+  needs_drop_frame: Bool,
+  number: FirstFrame,
 }
 
-const midnight = Timecode { day: 0, label: Label { hours: 0, minutes: 0, seconds: 0, frames: 0 } }
-
 // A start at one rate: how many frames it is after 00:00:00:00, and the number that it goes by.
+// `Origin {}` is zero, which lengths count from.
 pub data Origin { frame: Frame = 0, number: FirstFrame = 0 }
 
 pub type StartError = not_a_timecode | has_rate | unusable(Text, Rate, Text)
@@ -41,6 +39,11 @@ pub fn parse(text: Str, number: FirstFrame) -> Start {
   }
 
   Start { written: text, timecode, needs_drop_frame: text.has(';'), number }
+}
+
+// The --to start when none is given. It has the same label, whatever its separators.
+pub fn Start.carried_over(self, number: FirstFrame) -> Start {
+  Start { ..self, needs_drop_frame: false, number }
 }
 
 pub fn Start.at(self, rate: Rate) -> Origin {

@@ -7,8 +7,8 @@ import ./labels { Hour, Label, Sixtieth }
 import ./rates { Rate, WrittenRate, is_same_speed }
 import ./timecodes { Timecode }
 
-// A frame at a rate. It stands for a moment or a length, which is the moment that long after
-// frame 0.
+// A count of frames at a rate. `parse` counts from zero, as for a length, and `places.parse` counts
+// from a reel's start.
 pub data Value { frame: Frame, rate: Rate }
 
 // What a value's surroundings say about it.
