@@ -150,14 +150,15 @@ fn list_shots(file: cli.FileOrDash?, given: Defaults, layout: ShotLayout) {
 fn add_shot(edit output: Text, line: [u8], defaults: Defaults, layout: ShotLayout) {
   // A bad line is never taken for a good one, and a shot is never left out or written over.
   claim if succeeds {
-    shots.parse_line(line, defaults, layout.out_point) returns parsed and match parsed {
-      some(shot) =>
-        output.starts_with(old output) and output.ends_with(report.shot_table(shot, layout))
-      none => output == old output
-    }
+    shots.parse_line(line, defaults, layout.start, layout.out_point) returns parsed
+      and match parsed {
+        some(shot) =>
+          output.starts_with(old output) and output.ends_with(report.shot_table(shot, layout))
+        none => output == old output
+      }
   }
 
-  shot = shots.parse_line(line, defaults, layout.out_point) else return
+  shot = shots.parse_line(line, defaults, layout.start, layout.out_point) else return
   if not output.is_empty() { output.add("\n") }
   output.add(report.shot_table(shot, layout))
 }
@@ -173,7 +174,8 @@ fn run(options: Options) {
     :shots(file, given) => list_shots(file, defaults, ShotLayout {
       handles: given.handles,
       out_point: if given.inclusive { :inclusive } else { :exclusive },
-      target: target?.rate,
+      start,
+      target,
       gauge: options.film,
     })
   }

@@ -829,3 +829,97 @@ test "each command's help lists the options for a start" with scenarios {
     }
   })
 }
+
+test "a shot's points count from the start, and its length from zero" with scenarios {
+  with_tool(() => {
+    arguments = "shots --rate 23.976 --to 25 --start 01:00:00:00 --first-frame 1001"
+    input = "sh010 01:00:00:00 01:00:04:05\nsh020 1102 14+04\n"
+    expect run_command(arguments, input: input) == prints("""
+      sh010 at 23.976           in          out       length    handle in   handle out
+        timecode       01:00:00:00  01:00:04:05  00:00:04:05  00:59:59:16  01:00:04:13
+        frames                1001         1102          101          993         1110
+        35mm                  0+00         6+05         6+05        -0+08         6+13
+      sh010 at 25               in          out       length    handle in   handle out
+        timecode       01:00:00:00  01:00:04:06  00:00:04:06  00:59:59:16  01:00:04:14
+        frames                1001         1107          106          992         1115
+        35mm                  0+00         6+10         6+10        -0+09         7+02
+      Rounding outward at 25 adds 0 of a frame before the shot and 659/960 after it.
+
+      sh020 at 23.976           in          out       length    handle in   handle out
+        timecode       01:00:04:05  01:00:09:12  00:00:05:07  01:00:03:21  01:00:09:20
+        frames                1102         1229          127         1094         1237
+        35mm                  6+05        14+04         7+15         5+13        14+12
+      sh020 at 25               in          out       length    handle in   handle out
+        timecode       01:00:04:05  01:00:09:13  00:00:05:08  01:00:03:21  01:00:09:22
+        frames                1106         1239          133         1097         1248
+        35mm                  6+09        14+14         8+05         6+00        15+07
+      Rounding outward at 25 adds 301/960 of a frame before the shot and 21/80 after it.
+      """)
+  })
+}
+
+test "both ends of a shot count from one start, which is numbered as the shot is" with scenarios {
+  with_tool(() => {
+    arguments = "shots --rate 29.97 --start '01:00:00;00'"
+      + " --to 24 --inclusive --film 16mm --first-frame 1"
+    input = "a 01:00:59;20 01:01:00;05\nb 1@29.97ndf 01:00:01;29\n"
+    expect run_command(arguments, input: input) == prints("""
+      a at 29.97df           in         last       length    handle in  handle last
+        timecode    01:00:59;20  01:01:00;05  00:00:00;14  01:00:59;12  01:01:00;13
+        frames             1791         1804           14         1783         1812
+        16mm              44+30        45+03         0+14        44+22        45+11
+      a at 24                in         last       length    handle in  handle last
+        timecode    01:00:59:17  01:01:00:04  00:00:00:12  01:00:59:11  01:01:00:11
+        frames             1434         1445           12         1428         1452
+        16mm              35+33        36+04         0+12        35+27        36+11
+      Rounding outward at 24 adds 54/125 of a frame before the shot and 223/625 after it.
+
+      b at 29.97df           in         last       length    handle in  handle last
+        timecode    01:00:00;00  01:00:01;29  00:00:02;00  00:59:59;22  01:00:02;07
+        frames                1           60           60           -7           68
+        16mm               0+00         1+19         1+20        -0+08         1+27
+      b at 24                in         last       length    handle in  handle last
+        timecode    01:00:00:00  01:00:02:00  00:00:02:01  00:59:59:17  01:00:02:06
+        frames                1           49           49           -6           55
+        16mm               0+00         1+08         1+09        -0+07         1+14
+      Rounding outward at 24 adds 0 of a frame before the shot and 119/125 after it.
+      """)
+  })
+}
+
+test "a shot's ends are put in order once they both count from the start" with scenarios {
+  with_tool(() => {
+    arguments = "shots --rate 24 --start 01:00:00:00 --first-frame 1001"
+    expect printed_lines(arguments, "a 01:00:00:00 0+01\n")[2] == "frames 1001 1002 1 993 1010"
+    expect run_command(arguments, input: "a 1001 01:00:00:00\nb 0+00 1000\n") == refuses(1, """
+      line 1: the shot has no frames. If its out point is its last frame, give --inclusive
+      timecode: line 2: the out point is before the in point. If it's after midnight, add +1d to its timecode
+      timecode: 2 bad lines, so no shots were printed
+      """)
+  })
+}
+
+test "each shot that can't use a start is a bad line" with scenarios {
+  with_tool(() => {
+    input = "a 0@29.97ndf 9\nb 0@29.97df 9\n# c\nd 0@29.97ndf 9\n"
+    flags = each("--start '1:0:0;0'", "--to 29.97 --to-start '1:0:0;0'")
+    expect run_command("shots --rate 29.97 {flags}", input: input) == refuses(1, """
+      line 1: the start 1:0:0;0 can't be used at 29.97ndf: {semicolon_at_non_drop}
+      timecode: line 4: the start 1:0:0;0 can't be used at 29.97ndf: {semicolon_at_non_drop}
+      timecode: 2 bad lines, so no shots were printed
+      """)
+    expect run_command("shots --rate 24 {flags}", input: "# No shots\n") == CommandResult {}
+  })
+}
+
+test "a shot is refused if a handle's frame number can't be counted" with scenarios {
+  with_tool(() => {
+    arguments = "shots --rate 24 --first-frame 1000000000000000000 --inclusive"
+    expect printed_lines("{arguments} --handles 0", "a -0+01 0+00\n")[3]
+      == "35mm -0+01 0+00 0+02 -0+01 0+00"
+    expect run_command("{arguments} --handles 1", input: "a -0+01 0+00\n") == refuses(1, """
+      line 1: that's more than 10^18 frames, which is too many to count
+      timecode: 1 bad line, so no shots were printed
+      """)
+  })
+}

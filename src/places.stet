@@ -24,6 +24,14 @@ pub fn since_start(written: Frame, notation: Notation, origin: Origin) -> Frame 
   frames.checked(written - start_in(notation, origin))
 }
 
+// How many frames after the start a place is, if its text reads as `frame` when counted from zero.
+// It's written from the rule, and shares nothing with the code.
+pub spec fn distance(text: Str, frame: Int, origin: Origin) -> Int {
+  body = text.cut('@').0
+  if body.has(':') or body.has(';') { return frame - origin.frame }
+  if body.has('+') { frame } else { frame - origin.number }
+}
+
 // A place is refused if it's too large to be read back in this notation.
 pub fn text(place: Value, notation: Notation, origin: Origin, gauge: Gauge) -> Text {
   written = frames.checked(place.frame + start_in(notation, origin))

@@ -5,7 +5,8 @@ import ./frames { Frame, max_frame }
 import ./instants { Instant, Landing }
 import ./rates { Rate }
 
-// The frames from `start` up to `end`, which isn't one of them.
+// The frames from `start` up to `end`, which isn't one of them. Frame 0 is the start of the reel,
+// and is the same moment at every rate.
 pub data Range { start: Frame, end: Frame, rate: Rate } where 1 <= end - start <= max_frame
 
 pub fn between(start: Frame, end: Frame, rate: Rate) -> Range {

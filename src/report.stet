@@ -3,7 +3,7 @@ import unicode { Align }
 import ./columns { Columns }
 import ./footage { Gauge }
 import ./instants { Instant }
-import ./places
+import ./places { Notation }
 import ./ranges { Conversion }
 import ./rates { Rate, WrittenRate }
 import ./shots { OutPoint, Shot }
@@ -89,36 +89,57 @@ fn Sheet.text(self) -> Text {
   unicode.format_table([heading] + @rows, alignments) + @notes
 }
 
-pub data ShotLayout { handles: Size, out_point: OutPoint, target: WrittenRate?, gauge: Gauge }
+pub data ShotLayout {
+  handles: Size,
+  out_point: OutPoint,
+  start: Start,
+  target: Target?,
+  gauge: Gauge,
+}
 
 // Shows a shot's range, its length and its range with handles, and the same at the target rate if
 // there is one.
 pub fn shot_table(shot: Shot, layout: ShotLayout) -> Text {
   own = columns.at_own_rate(shot.range, layout.handles, layout.out_point)
-  var rows = range_rows(shot.name, own, layout), note = ""
-  if layout.target?.resolve(shot.range.rate.is_drop_frame) is some(rate) {
+  var rows = range_rows(shot.name, own, layout.start.at(own.rate), layout), note = ""
+  if layout.target is some(to) {
+    rate = to.rate.resolve(shot.range.rate.is_drop_frame)
     (converted, conversion) = columns.at_rate(shot.range, layout.handles, layout.out_point, rate)
-    rows.append(range_rows(shot.name, converted, layout))
+    rows.append(range_rows(shot.name, converted, to.start.at(rate), layout))
     note = rounding_note(conversion)
   }
 
   unicode.format_table(rows, [:left, :right, :right, :right, :right, :right]) + note
 }
 
-fn range_rows(name: Str, shown: Columns, layout: ShotLayout) -> List<List<Text>> {
-  out = layout.out_point.heading
-  cells = [shown.start, shown.out, shown.length, shown.handle_start, shown.handle_out]
+fn range_rows(name: Str, shown: Columns, origin: Origin, layout: ShotLayout) -> List<List<Text>> {
+  (out, gauge) = (layout.out_point.heading, layout.gauge)
   [
     ["{name} at {shown.rate}", "in", out, "length", "handle in", "handle {out}"],
-    titled("timecode", cells.map(frame => values.timecode_text(frame, shown.rate))),
-    titled("frames", cells.map(frame => "{frame}")),
-    titled(layout.gauge.title, cells.map(frame => "{footage.footage_of(frame, layout.gauge)}")),
+    titled("timecode", cells(shown, :timecode, origin, gauge)),
+    titled("frames", cells(shown, :number, origin, gauge)),
+    titled(gauge.title, cells(shown, :footage, origin, gauge)),
   ]
 }
 
-fn titled(title: Str, take cells: List<Text>) -> List<Text> {
-  cells.insert(0, "  {title}")
-  cells
+// The four places count from the start, and the length from zero.
+fn cells(shown: Columns, notation: Notation, origin: Origin, gauge: Gauge) -> List<Text> {
+  counts = [
+    (shown.start, origin),
+    (shown.out, origin),
+    (shown.length, Origin {}),
+    (shown.handle_start, origin),
+    (shown.handle_out, origin),
+  ]
+
+  counts.map(
+    ((frame, from)) => places.text(Value { frame, rate: shown.rate }, notation, from, gauge)
+  )
+}
+
+fn titled(title: Str, take row: List<Text>) -> List<Text> {
+  row.insert(0, "  {title}")
+  row
 }
 
 fn rounding_note(converted: Conversion) -> Text {

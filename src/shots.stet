@@ -2,10 +2,13 @@
 part proofs/shot_lists
 
 import ./frames { Frame, max_frame }
+import ./places { distance }
 import ./ranges { Range }
 import ./rates { Rate, has_two_numberings, is_same_speed }
+import ./starts { Start }
 import ./values { Defaults, Value }
 
+// The range counts from the reel's start.
 pub data Shot { name: Text, range: Range }
 
 // What a shot's out point names: the first frame after the shot, or the shot's own last frame.
@@ -78,12 +81,12 @@ fn words_before_comment(text: Str) -> List<Str> {
 }
 
 // Returns none for a line that's blank or only a comment.
-pub fn parse_line(line: [u8], defaults: Defaults, out_point: OutPoint) -> Shot? {
+pub fn parse_line(line: [u8], defaults: Defaults, start: Start, out_point: OutPoint) -> Shot? {
   claim if succeeds and result is some(shot) {
     line.utf8() is some(text)
       and text.words().list() is [name, in_text, out_text, ..]
       and shot.name == name
-      and shot.range == parse_range(in_text, out_text, defaults, out_point)
+      and shot.range == parse_range(in_text, out_text, defaults, start, out_point)
   }
 
   // No word is ignored unless it's in a comment, and a comment is never read as a shot.
@@ -96,7 +99,7 @@ pub fn parse_line(line: [u8], defaults: Defaults, out_point: OutPoint) -> Shot? 
   // Three words that make a range are accepted.
   claim if line.utf8() is some(text) and text.words().list() is [name, in_text, out_text] {
     has_comment = name.starts_with("#") or in_text.starts_with("#") or out_text.starts_with("#")
-    if not has_comment and parse_range(in_text, out_text, defaults, out_point) returns _ {
+    if not has_comment and parse_range(in_text, out_text, defaults, start, out_point) returns _ {
       succeeds and result is not none
     }
   }
@@ -111,15 +114,23 @@ pub fn parse_line(line: [u8], defaults: Defaults, out_point: OutPoint) -> Shot? 
   if words.is_empty() { return none }
 
   [name, in_text, out_text] = words else fail ShotError.not_three_words
-  Shot { name, range: parse_range(in_text, out_text, defaults, out_point) }
+  Shot { name, range: parse_range(in_text, out_text, defaults, start, out_point) }
 }
 
-fn parse_range(in_text: Str, out_text: Str, defaults: Defaults, out_point: OutPoint) -> Range {
-  // The range is the frames that were written, and they're never taken to be at another speed.
+fn parse_range(
+  in_text: Str,
+  out_text: Str,
+  defaults: Defaults,
+  start: Start,
+  out_point: OutPoint,
+) -> Range {
+  // The range is the frames that were written, counted from one start that's numbered as the shot
+  // is, and they're never taken to be at another speed.
   claim if succeeds {
     (first, second) = (values.parse(in_text, defaults), values.parse(out_text, defaults))
-    result.start == first.frame
-      and result.end == end_at(second.frame, out_point)
+    start.at(result.rate) returns origin
+      and result.start == distance(in_text, first.frame, origin)
+      and result.end == end_at(distance(out_text, second.frame, origin), out_point)
       and is_same_speed(result.rate, first.rate)
       and is_same_speed(result.rate, second.rate)
   }
@@ -138,18 +149,24 @@ fn parse_range(in_text: Str, out_text: Str, defaults: Defaults, out_point: OutPo
     result.rate == values.parse(in_text, defaults).rate
   }
 
-  // Two points at one rate, in order and with a frame or more to them, are accepted.
+  // Two points at a rate that has the start, in order and with a frame or more to them, are
+  // accepted.
   claim if values.parse(in_text, defaults) returns first
-      and values.parse(out_text, defaults) returns second {
-    end = end_at(second.frame, out_point)
-    if first.rate == second.rate and 1 <= end - first.frame <= max_frame and end <= max_frame {
-      succeeds
-    }
+      and values.parse(out_text, defaults) returns second
+      and first.rate == second.rate
+      and start.at(first.rate) returns origin {
+    begin = distance(in_text, first.frame, origin)
+    end = end_at(distance(out_text, second.frame, origin), out_point)
+    if -max_frame <= begin and 1 <= end - begin <= max_frame and end <= max_frame { succeeds }
   }
 
   first = parse_point(in_text, defaults)
   second = parse_point(out_text, defaults)
-  range_of(first.value.frame, second.value.frame, shared_rate(first, second), out_point)
+  rate = shared_rate(first, second)
+  origin = start.at(rate)
+  in_frame = places.since_start(first.value.frame, places.notation_of(in_text), origin)
+  out_frame = places.since_start(second.value.frame, places.notation_of(out_text), origin)
+  range_of(in_frame, out_frame, rate, out_point)
 }
 
 // The first frame after a shot that has this out point.

@@ -5,6 +5,7 @@ part of shots
 pub proof fn nothing_slips_into_non_drop(
   list: [List<u8>],
   given: Defaults,
+  start: Start,
   out_point: OutPoint,
   one: Size,
   other: Size,
@@ -13,8 +14,8 @@ pub proof fn nothing_slips_into_non_drop(
 
   spec defaults = defaults_for(list, given)
 
-  claim if parse_line(list[one], defaults, out_point) returns some(first)
-      and parse_line(list[other], defaults, out_point) returns some(second)
+  claim if parse_line(list[one], defaults, start, out_point) returns some(first)
+      and parse_line(list[other], defaults, start, out_point) returns some(second)
       and first.range.rate.is_drop_frame
       and has_two_numberings(second.range.rate)
       and not second.range.rate.is_drop_frame {
