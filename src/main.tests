@@ -1,6 +1,6 @@
 // These tests run the real main on a simulated machine.
 import server/scenarios { CommandResult, run_command, write_file }
-import ./model { Film, Notation, Sheet, Shot, ShotTyping, Speed, TypedRate, Typing }
+import ./model { Film, Notation, Reel, Sheet, Shot, ShotTyping, Speed, TypedRate, Typing, Zero }
 
 fn with_tool(scene: fn()) { scenarios.run(main, autostart: false, scene) }
 
@@ -227,10 +227,8 @@ fn printed_lines(arguments: Str, input: Str = "") -> List<Text> {
 
 data DrawnValue { frame: i32, speed: Speed, notation: Notation }
 
-fn DrawnValue.ticks(self) -> Int { Int(@frame) * @speed.ticks_per_frame }
-
-fn DrawnValue.argument(self, default_speed: Speed, film: Film) -> Text {
-  "'{model.spelled(@frame, @notation, @speed, film)}{rate_suffix(@speed, default_speed)}'"
+fn DrawnValue.argument(self, default_speed: Speed, film: Film, start: Zero) -> Text {
+  "'{start.spelled(@frame, @notation, @speed, film)}{rate_suffix(@speed, default_speed)}'"
 }
 
 // A value is written with its own rate unless that's the one that --rate gives.
@@ -238,9 +236,13 @@ fn rate_suffix(speed: Speed, default_speed: Speed) -> Text {
   if speed == default_speed { "" } else { "@{speed.written}" }
 }
 
-fn options(default_speed: Speed, to: Speed?, film: Film) -> Text {
+fn options(default_speed: Speed, to: Speed?, film: Film, reel: Reel) -> Text {
   target = if to is some(speed) { "--to {speed.written}" } else { "" }
-  "--rate {default_speed.written} --film {film.written} {target}"
+  "--rate {default_speed.written} --film {film.written} {target} {reel.options(to is not none)}"
+}
+
+fn listed(to: Speed?) -> List<Speed> {
+  if to is some(speed) { [speed] } else { [] }
 }
 
 test "convert prints what the model does" (
@@ -248,13 +250,19 @@ test "convert prints what the model does" (
   default_speed: Speed,
   to: Speed?,
   film: Film,
+  drawn_reel: Reel,
 ) with scenarios {
+  reel = drawn_reel.usable_at([value.speed], listed(to))
+  start = reel.start_at(value.speed)
   var sheet = Sheet(film)
-  sheet.show_frame("value", value.frame, value.speed)
-  if to is some(speed) { sheet.show_time(value.ticks(), speed) }
+  sheet.show_frame("value", value.frame, value.speed, start)
+  if to is some(speed) {
+    sheet.show_time(start.ticks_to(value.frame, value.speed), speed, reel.to_start_at(speed))
+  }
 
   with_tool(() => {
-    arguments = "convert {value.argument(default_speed, film)} {options(default_speed, to, film)}"
+    operand = value.argument(default_speed, film, start)
+    arguments = "convert {operand} {options(default_speed, to, film, reel)}"
     expect printed_lines(arguments) == sheet.lines()
   })
 }
@@ -266,21 +274,26 @@ test "add and subtract print what the model does" (
   default_speed: Speed,
   to: Speed?,
   film: Film,
+  drawn_reel: Reel,
 ) with scenarios {
   (command, symbol, sign) = each(("add", "+", 1), ("subtract", "-", -1))
-  var sheet = Sheet(film), ticks = first.ticks(), operands = first.argument(default_speed, film)
-  sheet.show_frame("", first.frame, first.speed)
+  reel = drawn_reel.usable_at([first.speed], listed(to))
+  start = reel.start_at(first.speed)
+  var sheet = Sheet(film), ticks = start.ticks_to(first.frame, first.speed)
+  var operands = first.argument(default_speed, film, start)
+  sheet.show_frame("", first.frame, first.speed, start)
   for other in [second] + more {
-    sheet.show_frame(symbol, other.frame, other.speed)
-    ticks += sign * other.ticks()
-    operands.add(" {other.argument(default_speed, film)}")
+    sheet.show_frame(symbol, other.frame, other.speed, Zero {})
+    ticks += sign * Int(other.frame) * other.speed.ticks_per_frame
+    operands.add(" {other.argument(default_speed, film, Zero {})}")
   }
 
-  sheet.show_time(ticks, first.speed)
-  if to is some(speed) { sheet.show_time(ticks, speed) }
+  sheet.show_time(ticks, first.speed, start)
+  if to is some(speed) { sheet.show_time(ticks, speed, reel.to_start_at(speed)) }
 
   with_tool(() => {
-    expect printed_lines("{command} {operands} {options(default_speed, to, film)}") == sheet.lines()
+    arguments = "{command} {operands} {options(default_speed, to, film, reel)}"
+    expect printed_lines(arguments) == sheet.lines()
   })
 }
 
@@ -294,15 +307,18 @@ test "shots prints what the model does" (
   default_speed: Speed,
   to: Speed?,
   film: Film,
+  drawn_reel: Reel,
 ) with scenarios {
+  list = [first] + more
+  reel = drawn_reel.usable_at(list.map(drawn => drawn.start.speed), listed(to))
   var input = "", expected = List<Text>()
-  for number, drawn in [first] + more {
+  for number, drawn in list {
     DrawnValue { frame, speed, notation } = drawn.start
     last = Int(frame) + drawn.more_frames
-    shot = Shot { first: frame, last, speed, handles, is_inclusive, film }
-    rate = rate_suffix(speed, default_speed)
-    in_text = model.spelled(frame, notation, speed, film)
-    out_text = model.spelled(shot.out_point(last), drawn.out_notation, speed, film)
+    shot = Shot { first: frame, last, speed, handles, is_inclusive, film, reel }
+    (rate, start) = (rate_suffix(speed, default_speed), reel.start_at(speed))
+    in_text = start.spelled(frame, notation, speed, film)
+    out_text = start.spelled(shot.out_point(last), drawn.out_notation, speed, film)
     input.add("sh{number} {in_text}{rate} {out_text}{rate}\n")
 
     if number > 0 { expected.push("") }
@@ -311,7 +327,7 @@ test "shots prints what the model does" (
 
   with_tool(() => {
     flag = if is_inclusive { "--inclusive" } else { "" }
-    arguments = "shots --handles {handles} {flag} {options(default_speed, to, film)}"
+    arguments = "shots --handles {handles} {flag} {options(default_speed, to, film, reel)}"
     expect printed_lines(arguments, input) == expected
   })
 }
@@ -412,12 +428,19 @@ test "a name, a comment or an unused --rate isn't a drop-frame value" with scena
 
 data TypedValue { frame: i32, typing: Typing }
 
-fn TypedValue.text(self, default_rate: TypedRate) -> Text { @typing.text(@frame, default_rate) }
+fn TypedValue.text(self, default_rate: TypedRate, start: Zero = Zero {}) -> Text {
+  @typing.text(@frame, default_rate, start)
+}
 
-// --rate is the first value's rate.
-fn typed_command(command: Str, terms: [TypedValue]) -> Text {
+// --rate is the first value's rate. The places come first, and each has its start in `origins`.
+fn typed_command(command: Str, terms: [TypedValue], origins: [Zero] = []) -> Text {
   rate = terms[0].typing.rate
-  "{command} {terms.map(term => "'{term.text(rate)}'").join(" ")} --rate {rate.text()}"
+  var arguments = "{command} --rate {rate.text()}"
+  for index, term in terms {
+    arguments.add(" '{term.text(rate, origins.get(index) else Zero {})}'")
+  }
+
+  arguments
 }
 
 test "a sum is refused just when it has a drop-frame value and colons at a bare rate" (
@@ -441,9 +464,9 @@ data TypedShot { first: i32, more_frames: u16, typing: ShotTyping }
 
 fn TypedShot.last(self) -> Int { Int(@first) + @more_frames }
 
-fn TypedShot.line(self, number: Int, default_rate: TypedRate) -> Text {
-  in_text = @typing.start.text(@first, default_rate)
-  "sh{number} {in_text} {@typing.out().text(@last() + 1, default_rate)}\n"
+fn TypedShot.line(self, number: Int, default_rate: TypedRate, start: Zero = Zero {}) -> Text {
+  in_text = @typing.start.text(@first, default_rate, start)
+  "sh{number} {in_text} {@typing.out().text(@last() + 1, default_rate, start)}\n"
 }
 
 test "each line with colons at a bare rate is reported if the list has a drop-frame value" (
@@ -493,19 +516,25 @@ test "convert at rates as they're typed prints what the model does" (
   first: TypedValue,
   more: List<TypedValue>,
   to: TypedRate,
+  drawn_reel: Reel,
 ) with scenarios {
+  terms = [first] + more
+  speeds = terms.map(value => value.typing.speed([value.typing]))
+  reel = drawn_reel.usable_at(speeds, speeds.map(speed => to.target_for(speed)))
   var expected = List<Text>()
-  for index, value in [first] + more {
-    speed = value.typing.speed([value.typing])
+  for index, value in terms {
+    speed = speeds[index]
+    (start, to_speed) = (reel.start_at(speed), to.target_for(speed))
     var sheet = Sheet(:wide)
-    sheet.show_frame("value", value.frame, speed)
-    sheet.show_time(Int(value.frame) * speed.ticks_per_frame, to.target_for(speed))
+    sheet.show_frame("value", value.frame, speed, start)
+    sheet.show_time(start.ticks_to(value.frame, speed), to_speed, reel.to_start_at(to_speed))
     if index > 0 { expected.push("") }
     expected.append(sheet.lines())
   }
 
   with_tool(() => {
-    expect printed_lines("{typed_command("convert", [first] + more)} {to_option(to)}") == expected
+    arguments = typed_command("convert", terms, speeds.map(speed => reel.start_at(speed)))
+    expect printed_lines("{arguments} {to_option(to)} {reel.options(true)}") == expected
   })
 }
 
@@ -514,24 +543,31 @@ test "a sum at rates as they're typed prints what the model does" (
   second: TypedValue,
   more: List<TypedValue>,
   to: TypedRate?,
+  drawn_reel: Reel,
 ) with scenarios {
   (command, symbol, sign) = each(("add", "+", 1), ("subtract", "-", -1))
   var terms = [first, second] + more
   group = terms.map(term => term.typing)
-  var sheet = Sheet(:wide), ticks = 0
+  total_speed = first.typing.speed(group)
+  to_speed = to?.target_for(total_speed)
+  reel = drawn_reel.usable_at([total_speed], listed(to_speed))
+  start = reel.start_at(total_speed)
+  var sheet = Sheet(:wide), ticks = start.ticks_to(first.frame, total_speed)
+  sheet.show_frame("", first.frame, total_speed, start)
   for index, edit term in terms {
     if term.typing.is_refused(group) { term.typing.rate.suffix = :ndf }
+    if index == 0 { continue }
     speed = term.typing.speed(group)
-    sheet.show_frame(if index == 0 { "" } else { symbol }, term.frame, speed)
-    ticks += (if index == 0 { 1 } else { sign }) * Int(term.frame) * speed.ticks_per_frame
+    sheet.show_frame(symbol, term.frame, speed, Zero {})
+    ticks += sign * Int(term.frame) * speed.ticks_per_frame
   }
 
-  total_speed = first.typing.speed(group)
-  sheet.show_time(ticks, total_speed)
-  if to is some(target) { sheet.show_time(ticks, target.target_for(total_speed)) }
+  sheet.show_time(ticks, total_speed, start)
+  if to_speed is some(speed) { sheet.show_time(ticks, speed, reel.to_start_at(speed)) }
 
   with_tool(() => {
-    expect printed_lines("{typed_command(command, terms)} {to_option(to)}") == sheet.lines()
+    arguments = "{typed_command(command, terms, [start])} {to_option(to)}"
+    expect printed_lines("{arguments} {reel.options(to is not none)}") == sheet.lines()
   })
 }
 
@@ -539,22 +575,26 @@ test "a list at rates as they're typed prints what the model does" (
   drawn: List<TypedShot>,
   rate: TypedRate,
   to: TypedRate?,
+  drawn_reel: Reel,
 ) with scenarios {
   // The lines that would be refused are left out, along with any drop-frame values that they have.
   all_ends = drawn.flat_map(shot => shot.typing.ends())
   list = drawn.filter(shot => not shot.typing.is_refused(all_ends))
   group = list.flat_map(shot => shot.typing.ends())
+  speeds = list.map(shot => shot.typing.speed(group))
+  reel = drawn_reel.usable_at(speeds, speeds.filter_map(speed => to?.target_for(speed)))
   var input = "", expected = List<Text>()
   for number, typed in list {
-    input.add(typed.line(number, rate))
-    (first, last, speed) = (Int(typed.first), typed.last(), typed.typing.speed(group))
-    shot = Shot { first, last, speed, handles: 8, is_inclusive: false, film: :wide }
+    (first, last, speed) = (Int(typed.first), typed.last(), speeds[number])
+    input.add(typed.line(number, rate, reel.start_at(speed)))
+    shot = Shot { first, last, speed, handles: 8, is_inclusive: false, film: :wide, reel }
     if number > 0 { expected.push("") }
     expected.append(shot.lines("sh{number}", to?.target_for(speed)))
   }
 
   with_tool(() => {
-    expect printed_lines("shots --rate {rate.text()} {to_option(to)}", input) == expected
+    arguments = "shots --rate {rate.text()} {to_option(to)} {reel.options(to is not none)}"
+    expect printed_lines(arguments, input) == expected
   })
 }
 
@@ -921,5 +961,53 @@ test "a shot is refused if a handle's frame number can't be counted" with scenar
       line 1: that's more than 10^18 frames, which is too many to count
       timecode: 1 bad line, so no shots were printed
       """)
+  })
+}
+
+test "a start is refused just where the model can't use it, with its label and the rate" (
+  speed: Speed,
+  to: Speed,
+  reel: Reel,
+) with scenarios {
+  is_start_bad = reel.find_start(speed) is none
+  (label, at) = if is_start_bad { (reel.start, speed) } else { (reel.to_start else reel.start, to) }
+
+  with_tool(() => {
+    command = each("convert 0", "add 0 1@25", "subtract 0 1@25", "shots")
+    ran = run_command("{command} {options(speed, to, :wide, reel)}", input: "a 0 1\n")
+    if is_start_bad or reel.find_to_start(to) is none {
+      expect ran.exit_code == 1 and ran.stdout == ""
+      expect label is some(bad)
+        and ran.stderr.contains("the start {bad.text()} can't be used at {at.written}: ")
+    } else {
+      expect ran.exit_code == 0
+    }
+  })
+}
+
+test "moving a shot with its start changes only its points' timecodes" (
+  drawn: DrawnShot,
+  start_frame: i32,
+  move: i32,
+  number: u32,
+  to: Speed,
+) with scenarios {
+  DrawnValue { frame, speed, notation } = drawn.start
+  with_tool(() => {
+    tables = [0, Int(move)].map(by => {
+      start = Zero { frame: start_frame + by, number }
+      in_text = start.spelled(frame + by, notation, speed, :wide)
+      out_text = start.spelled(frame + by + drawn.more_frames + 1, drawn.out_notation, speed, :wide)
+      label = start.spelled(start.frame, :timecode, speed, :wide)
+      arguments = "shots -r {speed.written} --start '{label}' --first-frame {number}"
+        + " --to {to.written} --to-start 10:00:00:00"
+      var rows = printed_lines(arguments, "a {in_text} {out_text}\n")
+
+      // Of the timecodes at its own rate, only the length is kept.
+      rows[1] = "{rows[1].words().list()[3]}"
+      rows
+    })
+
+    expect tables[0] == tables[1]
   })
 }

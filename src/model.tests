@@ -26,7 +26,7 @@ pub table Film | written: Str | foot: Int {
 
 pub type Notation = timecode | frames | footage
 
-pub fn spelled(frame: Int, notation: Notation, speed: Speed, film: Film) -> Text {
+fn spelled(frame: Int, notation: Notation, speed: Speed, film: Film) -> Text {
   match notation {
     :timecode => timecode(frame, speed)
     :frames => "{frame}"
@@ -38,9 +38,11 @@ fn sign(number: Int) -> Str {
   if number < 0 { "-" } else { "" }
 }
 
+fn frames_in_day(speed: Speed) -> Int { 24 * 60 * 60 * speed.labels - 24 * 54 * speed.skipped }
+
 // Walks through the day a minute at a time.
 fn timecode(frame: Int, speed: Speed) -> Text {
-  in_day = 24 * 60 * 60 * speed.labels - 24 * 54 * speed.skipped
+  in_day = frames_in_day(speed)
   var minute = 0, label = frame.floor_mod(in_day)
   while label >= 60 * speed.labels {
     label -= 60 * speed.labels
@@ -67,6 +69,99 @@ fn fraction(ticks: Int, speed: Speed) -> Text {
   if ticks == 0 { "0" } else { "{ticks / common}/{speed.ticks_per_frame / common}" }
 }
 
+type MinuteOfDay = Int where 0 <= it < 24 * 60
+type Second = Int where 0 <= it < 60
+type FrameField = Int where 0 <= it <= 30
+
+// A start as it's typed.
+pub data Label { day: i8, minute: MinuteOfDay, second: Second, frame: FrameField, is_drop: Bool }
+
+pub fn Label.text(self) -> Text {
+  separator = if @is_drop { ";" } else { ":" }
+  suffix = if @day > 0 { "+{@day}d" } else if @day < 0 { "{@day}d" } else { "" }
+  "{@minute / 60}:{@minute % 60}:{@second}{separator}{@frame}{suffix}"
+}
+
+// Counts the frames of each minute before it. It returns none if the speed can't use the label.
+fn Label.frame_at(self, speed: Speed) -> Int? {
+  if @frame >= speed.labels or (@is_drop and speed.skipped == 0) { return none }
+  in_minute = @second * speed.labels + @frame - left_out(@minute, speed)
+  if in_minute < 0 { return none }
+
+  var frame = Int(@day) * frames_in_day(speed) + in_minute
+  for minute in 0..@minute { frame += 60 * speed.labels - left_out(minute, speed) }
+  frame
+}
+
+fn left_out(minute: Int, speed: Speed) -> Int {
+  if minute % 10 == 0 { 0 } else { speed.skipped }
+}
+
+// A label near this one that every speed has.
+fn Label.mended(self) -> Label { Label { ..self, second: 1, frame: 0, is_drop: false } }
+
+// The options for a start, each of which may be left out.
+pub data Reel { start: Label?, first_frame: u32?, to_start: Label?, to_first_frame: u32? }
+
+pub fn Reel.options(self, has_to: Bool) -> Text {
+  var options = ""
+  if @start is some(label) { options.add(" --start '{label.text()}'") }
+  if @first_frame is some(number) { options.add(" --first-frame {number}") }
+  if has_to and @to_start is some(label) { options.add(" --to-start '{label.text()}'") }
+  if has_to and @to_first_frame is some(number) { options.add(" --to-first-frame {number}") }
+  options
+}
+
+// The frame that places count from, itself counted from 00:00:00:00, and the number that it's
+// given.
+pub data Zero { frame: Int = 0, number: Int = 0 }
+
+fn start_of(label: Label?, number: u32?, speed: Speed) -> Zero? {
+  frame = if label is some(given) { try given.frame_at(speed) } else { 0 }
+  Zero { frame, number: number else 0 }
+}
+
+pub fn Reel.find_start(self, speed: Speed) -> Zero? { start_of(@start, @first_frame, speed) }
+
+pub fn Reel.find_to_start(self, speed: Speed) -> Zero? {
+  carried = @start.map(label => Label { ..label, is_drop: false })
+  start_of(@to_start else carried, @to_first_frame else @first_frame, speed)
+}
+
+pub fn Reel.start_at(self, speed: Speed) -> Zero { @find_start(speed) else panic("unusable") }
+
+pub fn Reel.to_start_at(self, speed: Speed) -> Zero { @find_to_start(speed) else panic("unusable") }
+
+// This reel, with its labels mended if a place at one of these speeds couldn't use them.
+pub fn Reel.usable_at(self, speeds: [Speed], to_speeds: [Speed]) -> Reel {
+  is_usable = speeds.all(speed => @find_start(speed) is not none)
+    and to_speeds.all(speed => @find_to_start(speed) is not none)
+  if is_usable { return self }
+
+  Reel {
+    ..self,
+    start: @start.map(label => label.mended()),
+    to_start: @to_start.map(label => label.mended()),
+  }
+}
+
+// What a place is spelled from. Its timecode means what it always did.
+pub fn Zero.count(self, frame: Int, notation: Notation) -> Int {
+  match notation {
+    :timecode => frame
+    :frames => @number + (frame - @frame)
+    :footage => frame - @frame
+  }
+}
+
+pub fn Zero.spelled(self, frame: Int, notation: Notation, speed: Speed, film: Film) -> Text {
+  spelled(@count(frame, notation), notation, speed, film)
+}
+
+pub fn Zero.ticks_to(self, frame: Int, speed: Speed) -> Int {
+  (frame - @frame) * speed.ticks_per_frame
+}
+
 // What convert, add and subtract print, with single spaces between the columns.
 pub type Sheet { film: Film, rows: List<Text> = [], notes: List<Text> = [] }
 
@@ -74,46 +169,63 @@ pub fn Sheet.new(film: Film) -> Sheet {
   Sheet { film, rows: ["rate timecode frame {film.written} seconds"] }
 }
 
-pub fn Sheet.show_frame(edit self, title: Str, frame: Int, speed: Speed) {
-  cells = Notation.all.map(notation => spelled(frame, notation, speed, @film)).join(" ")
-  @rows.push("{title} {speed.written} {cells} {seconds(frame * speed.ticks_per_frame)}".trim())
+pub fn Sheet.show_frame(edit self, title: Str, frame: Int, speed: Speed, start: Zero) {
+  cells = Notation.all.map(notation => start.spelled(frame, notation, speed, @film)).join(" ")
+  @rows.push("{title} {speed.written} {cells} {seconds(start.ticks_to(frame, speed))}".trim())
 }
 
-pub fn Sheet.show_time(edit self, ticks: Int, speed: Speed) {
-  (frame, past) = (ticks.floor_div(speed.ticks_per_frame), ticks.floor_mod(speed.ticks_per_frame))
-  if past == 0 { return @show_frame("equals", frame, speed) }
+// The ticks are counted from the start.
+pub fn Sheet.show_time(edit self, ticks: Int, speed: Speed, start: Zero) {
+  frame = start.frame + ticks.floor_div(speed.ticks_per_frame)
+  past = ticks.floor_mod(speed.ticks_per_frame)
+  if past == 0 { return @show_frame("equals", frame, speed, start) }
 
-  @show_frame("between", frame, speed)
-  @show_frame("and", frame + 1, speed)
-  way = "{fraction(past, speed)} of the way from frame {frame} to {frame + 1}"
+  @show_frame("between", frame, speed, start)
+  @show_frame("and", frame + 1, speed, start)
+  number = start.count(frame, :frames)
+  way = "{fraction(past, speed)} of the way from frame {number} to {number + 1}"
   @notes.push("At {speed.written} it lands {way}.")
 }
 
 pub fn Sheet.lines(self) -> List<Text> { @rows + @notes }
 
 // A shot's first and last frames, and what the command line says about it.
-pub data Shot { first: Int, last: Int, speed: Speed, handles: Int, is_inclusive: Bool, film: Film }
+pub data Shot {
+  first: Int,
+  last: Int,
+  speed: Speed,
+  handles: Int,
+  is_inclusive: Bool,
+  film: Film,
+  reel: Reel,
+}
 
 pub fn Shot.out_point(self, last: Int) -> Int {
   if @is_inclusive { last } else { last + 1 }
 }
 
+fn Shot.ticks_to(self, frame: Int) -> Int { @reel.start_at(@speed).ticks_to(frame, @speed) }
+
 // The first and last frames at `to` that overlap the shot with this many spare frames.
-fn Shot.overlapping(self, spare: Int, to: Speed) -> (Int, Int) {
-  first_tick = (@first - spare) * @speed.ticks_per_frame
-  last_tick = (@last + spare + 1) * @speed.ticks_per_frame - 1
-  (first_tick.floor_div(to.ticks_per_frame), last_tick.floor_div(to.ticks_per_frame))
+fn Shot.overlapping(self, spare: Int, to: Speed, start: Zero) -> (Int, Int) {
+  (first_tick, last_tick) = (@ticks_to(@first - spare), @ticks_to(@last + spare + 1) - 1)
+  (
+    start.frame + first_tick.floor_div(to.ticks_per_frame),
+    start.frame + last_tick.floor_div(to.ticks_per_frame),
+  )
 }
 
-fn Shot.rows(self, name: Str, speed: Speed) -> List<Text> {
-  (first, last) = @overlapping(0, speed)
-  (first_spare, last_spare) = @overlapping(@handles, speed)
-  cells = [first, @out_point(last), last - first + 1, first_spare, @out_point(last_spare)]
+fn Shot.rows(self, name: Str, speed: Speed, start: Zero) -> List<Text> {
+  (first, last) = @overlapping(0, speed, start)
+  (first_spare, last_spare) = @overlapping(@handles, speed, start)
+  points = [first, @out_point(last), first_spare, @out_point(last_spare)]
   out = if @is_inclusive { "last" } else { "out" }
   var rows: List<Text> = ["{name} at {speed.written} in {out} length handle in handle {out}"]
   for notation in Notation.all {
     title = if notation is :footage { @film.written } else { notation.name }
-    rows.push("{title} {cells.map(frame => spelled(frame, notation, speed, @film)).join(" ")}")
+    var cells = points.map(frame => start.spelled(frame, notation, speed, @film))
+    cells.insert(2, spelled(last - first + 1, notation, speed, @film))
+    rows.push("{title} {cells.join(" ")}")
   }
 
   rows
@@ -121,11 +233,13 @@ fn Shot.rows(self, name: Str, speed: Speed) -> List<Text> {
 
 // What shots prints for it, with single spaces between the columns.
 pub fn Shot.lines(self, name: Str, to: Speed?) -> List<Text> {
-  speed = to else return @rows(name, @speed)
-  var lines = @rows(name, @speed) + @rows(name, speed)
-  (first, last) = @overlapping(0, speed)
-  before = @first * @speed.ticks_per_frame - first * speed.ticks_per_frame
-  after = (last + 1) * speed.ticks_per_frame - (@last + 1) * @speed.ticks_per_frame
+  var lines = @rows(name, @speed, @reel.start_at(@speed))
+  speed = to else return lines
+  start = @reel.to_start_at(speed)
+  lines.append(@rows(name, speed, start))
+  (first, last) = @overlapping(0, speed, start)
+  before = @ticks_to(@first) - start.ticks_to(first, speed)
+  after = start.ticks_to(last + 1, speed) - @ticks_to(@last + 1)
   if before > 0 or after > 0 {
     (head, tail) = (fraction(before, speed), fraction(after, speed))
     lines.push(
@@ -176,8 +290,8 @@ pub data Typing { form: Form, rate: TypedRate }
 
 fn Typing.speed_alone(self) -> Speed { @rate.speed(@form is :semicolon) }
 
-pub fn Typing.text(self, frame: Int, default_rate: TypedRate) -> Text {
-  body = spelled(frame, @form.notation, @speed_alone(), :wide)
+pub fn Typing.text(self, frame: Int, default_rate: TypedRate, start: Zero = Zero {}) -> Text {
+  body = start.spelled(frame, @form.notation, @speed_alone(), :wide)
   rate = if @rate.text() == default_rate.text() { "" } else { "@{@rate.text()}" }
   if @form is :colons { body.replace(";", ":") + rate } else { body + rate }
 }
