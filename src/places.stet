@@ -1,8 +1,11 @@
 // Places in a reel. Each is kept as the frames since the start, which are negative before it.
 must only panic explicitly
 
+part proofs/places_read_back
+
 import ./footage { Gauge }
-import ./frames { Frame }
+import ./frames { Frame, max_frame }
+import ./rates { WrittenRate }
 import ./starts { Origin, Start }
 import ./values { Defaults, Value }
 
@@ -10,6 +13,15 @@ pub type Notation = timecode | number | footage
 
 // Reads a value as a place, with the start at the value's own rate and numbering.
 pub fn parse(text: Str, defaults: Defaults, start: Start) -> Value {
+  // The start changes nothing but the count, so it never makes a place drop-frame.
+  claim if values.parse(text, defaults) returns value
+      and start.at(value.rate) returns origin
+      and -max_frame <= distance(text, value.frame, origin) <= max_frame {
+    succeeds and result.rate == value.rate and result.frame == distance(text, value.frame, origin)
+  } else {
+    fails
+  }
+
   Value { frame, rate } = values.parse(text, defaults)
   Value { frame: since_start(frame, notation_of(text), start.at(rate)), rate }
 }
@@ -34,6 +46,12 @@ pub spec fn distance(text: Str, frame: Int, origin: Origin) -> Int {
 
 // A place is refused if it's too large to be read back in this notation.
 pub fn text(place: Value, notation: Notation, origin: Origin, gauge: Gauge) -> Text {
+  // Nothing is cut off before the start, or refused until it's too large to count.
+  claim if -max_frame <= origin.frame + place.frame <= max_frame
+      and origin.number + place.frame <= max_frame {
+    succeeds
+  }
+
   written = frames.checked(place.frame + start_in(notation, origin))
   match notation {
     :timecode => values.timecode_text(written, place.rate)

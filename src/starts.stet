@@ -33,6 +33,11 @@ pub StartError is Shown {
 }
 
 pub fn parse(text: Str, number: FirstFrame) -> Start {
+  claim if text.has('@') { fails }
+  claim if succeeds {
+    result.written == text and result.needs_drop_frame == text.has(';') and result.number == number
+  }
+
   if text.has('@') { fail StartError.has_rate }
   timecode = values.parse_without_rate(text) catch ValueError.malformed {
     fail StartError.not_a_timecode
@@ -47,6 +52,16 @@ pub fn Start.carried_over(self, number: FirstFrame) -> Start {
 }
 
 pub fn Start.at(self, rate: Rate) -> Origin {
+  // It's the frame that its label names at this rate, and is refused just when there's none, or its
+  // semicolon meets non-drop.
+  claim if @timecode is some(timecode)
+      and timecodes.frame_of(timecode, rate) returns frame
+      and (rate.is_drop_frame or not @needs_drop_frame) {
+    succeeds and result.frame == frame and result.number == @number
+  } else {
+    fails
+  }
+
   frame = @frame_at(rate) catch e { fail StartError.unusable(@written, rate, "{e}") }
   Origin { frame, number: @number }
 }

@@ -1,0 +1,28 @@
+// Why a place that's printed reads back as the same frame.
+part of places
+
+pub proof fn a_place_reads_back(
+  frame: Frame,
+  written: WrittenRate,
+  start: Start,
+  notation: Notation,
+  gauge: Gauge,
+) {
+  spec place = Value { frame, rate: written.rate }
+
+  claim if start.at(written.rate) returns origin
+      and text(place, notation, origin, gauge) returns printed {
+    notation_of(printed) == notation
+      and parse(printed, Defaults { rate: written, gauge }, start) returns back
+      and back == place
+  }
+
+  if start.at(written.rate) returns origin
+      and frames.checked(frame + start_in(notation, origin)) returns count {
+    match notation {
+      :timecode => values.a_timecode_reads_back(count, written, gauge)
+      :number => values.a_frame_number_reads_back(count, written, gauge)
+      :footage => values.footage_reads_back(count, written, gauge)
+    }
+  }
+}
