@@ -1,11 +1,13 @@
 // Places in a reel. Each is kept as the frames since the start, which are negative before it.
 must only panic explicitly
 
-part proofs/places_read_back
+part proofs/places_read_back, proofs/time_since_start
 
 import ./footage { Gauge }
 import ./frames { Frame, max_frame }
-import ./rates { WrittenRate }
+import ./instants { Instant }
+import ./ranges { is_where_it_lands }
+import ./rates { Rate, WrittenRate }
 import ./starts { Origin, Start }
 import ./values { Defaults, Value }
 

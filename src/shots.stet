@@ -5,7 +5,7 @@ import ./frames { Frame, max_frame }
 import ./places { distance }
 import ./ranges { Range }
 import ./rates { Rate, has_two_numberings, is_same_speed }
-import ./starts { Start }
+import ./starts { Origin, Start }
 import ./values { Defaults, Value }
 
 // The range counts from the reel's start.

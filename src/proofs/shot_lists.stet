@@ -38,3 +38,61 @@ pub proof fn the_order_of_lines_is_ignored(list: [List<u8>], moved: [List<u8>], 
   require is_permutation(list, moved)
   claim defaults_for(moved, given) == defaults_for(list, given)
 }
+
+// Moving a shot and its start by the same number of frames leaves its range as it was. Its lengths
+// and its rounding come from that range alone.
+pub proof fn a_shot_moves_with_its_start(
+  in_text: Str,
+  out_text: Str,
+  start: Start,
+  moved_in: Str,
+  moved_out: Str,
+  moved_start: Start,
+  defaults: Defaults,
+  out_point: OutPoint,
+) {
+  require moved_start.number == start.number
+
+  claim if parse_range(in_text, out_text, defaults, start, out_point) returns range
+      and start.at(range.rate) returns origin
+      and moved_start.at(range.rate) returns moved_origin
+      and is_moved(in_text, moved_in, origin, moved_origin, defaults)
+      and is_moved(out_text, moved_out, origin, moved_origin, defaults) {
+    parse_range(moved_in, moved_out, defaults, moved_start, out_point) returns same
+      and same == range
+  }
+
+  if parse_range(in_text, out_text, defaults, start, out_point) returns range
+      and start.at(range.rate) returns origin
+      and moved_start.at(range.rate) returns moved_origin {
+    a_point_moves_with_its_start(in_text, moved_in, origin, moved_origin, defaults)
+    a_point_moves_with_its_start(out_text, moved_out, origin, moved_origin, defaults)
+  }
+}
+
+// A timecode is moved by writing another. A frame number or feet already move with the start.
+fn is_moved(text: Str, moved: Str, from: Origin, to: Origin, defaults: Defaults) -> Bool {
+  if places.notation_of(text) is not :timecode { return moved == text }
+  before = values.parse(text, defaults) catch _ { return false }
+  after = values.parse(moved, defaults) catch _ { return false }
+  places.notation_of(moved) is :timecode
+    and after.rate == before.rate
+    and after.frame - before.frame == to.frame - from.frame
+}
+
+proof fn a_point_moves_with_its_start(
+  text: Str,
+  moved: Str,
+  from: Origin,
+  to: Origin,
+  defaults: Defaults,
+) {
+  require to.number == from.number
+  claim if is_moved(text, moved, from, to, defaults)
+      and values.parse(text, defaults) returns before {
+    values.parse(moved, defaults) returns after
+      and after.rate == before.rate
+      and values.is_timecode(moved) == values.is_timecode(text)
+      and distance(moved, after.frame, to) == distance(text, before.frame, from)
+  }
+}
