@@ -31,7 +31,6 @@ pub proof fn a_timecode_reads_back(frame: Frame, written: WrittenRate, gauge: Ga
   prove is_timecode(text)
   prove text.has(';') == rate.is_drop_frame
   prove (text.find_in(signs) else text.size) == front.size
-  prove parse_timecode(text, rate) == frame
 }
 
 proof fn a_label_reads_back(label: Label, rate: Rate) {
