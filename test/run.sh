@@ -24,6 +24,16 @@ expect_same "$(grep -c ' at 29.97df  ' out)" 86400
 expect_same "$(last_row timecode)" \
   " timecode 23:59:59;02 00:00:00;03+1d 00:00:01;01 23:59:59;02 00:00:00;03+1d"
 
+# The same day on a reel that starts at 01:00:00:00, taken to a master that starts at 10:00:00:00.
+run 0 "$PROGRAM" shots day.txt --rate 24 --start 01:00:00:00 --first-frame 24 --handles 0 \
+  --to 25 --to-start 10:00:00:00 --to-first-frame 1001
+expect_same "$(grep -c ' at 25  ' out)" 86400
+expect_same "$(last_row timecode)" \
+  " timecode 09:59:58:00+1d 09:59:59:00+1d 00:00:01:00 09:59:58:00+1d 09:59:59:00+1d"
+expect_same "$(last_row frames)" " frames 2160951 2160976 25 2160951 2160976"
+run 1 "$PROGRAM" shots day.txt --rate 24 --start 01:01:00:00 --to 29.97df
+expect_same "$(grep -c 'the start 01:01:00:00 .* at 29.97df' err; cat out)" 86400
+
 # One drop-frame shot at the very end numbers all those before it, and gets any colons refused.
 { cat day.txt; echo 'last 01:00:00;00 01:00:04;00'; } > frames.txt
 run 0 "$PROGRAM" shots frames.txt --rate 29.97 --to 59.94
@@ -35,6 +45,8 @@ expect_same "$(cut -d ' ' -f 2-4 err | tr '\n' ' '; cat out)" "line 1: 00:00:00:
 # 24,000 frames at 23.976, added one at a time, take exactly 1,001 seconds.
 run 0 "$PROGRAM" add $(yes 1 | head -n 24000) --rate 23.976 --to 25
 expect_same "$(last_row equals)" "equals 25 00:16:41:00 25025 1564+01 1001.000"
+run 0 "$PROGRAM" add $(yes 1 | head -n 24001) --rate 23.976 --to 25 --start 1:0:0:0 --first-frame 1
+expect_same "$(last_row equals)" "equals 25 01:16:41:00 25026 1564+01 1001.000"
 
 # The largest frame number at the slowest rate, and at the fastest.
 run 0 "$PROGRAM" convert 1000000000000000000@1/4294967295 --film 16mm
