@@ -43,7 +43,7 @@ comment, so a shot's name can't begin with #: that line is passed over.
 |-|-|
 | a timecode | `01:02:03:04`. On the next day or the one before, `00:00:01:00+1d` or `23:59:59:00-1d` |
 | a drop-frame timecode | `'01:02:03;04'`, quoted for the shell, or colons with a rate that ends in `df` |
-| a frame number | `1001` or `-8`. Frame 0 is 00:00:00:00 |
+| a frame number | `1001` or `-8`. Frame 0 is 00:00:00:00, unless `--start` or `--first-frame` is given |
 | feet and frames | `90+08` |
 | a value's rate | `1001@24`, or `--rate 24` for all the values that have none |
 | a rate | `24`, `23.976`, `29.97df`, `29.97ndf` or `24000/1001`. `48000` counts sound samples |
@@ -51,6 +51,9 @@ comment, so a shot's name can't begin with #: that line is passed over.
 | Option | What it does |
 |-|-|
 | `--to RATE` | Also shows the same time at this rate. A shot's range is rounded outward |
+| `--start TIMECODE` | Gives the label of the reel's first frame, which is otherwise 00:00:00:00 |
+| `--first-frame N` | Gives that frame's number, from 0 to 10^18, which is otherwise 0 |
+| `--to-start TIMECODE`, `--to-first-frame N` | Say the same for the `--to` rate. They're otherwise the same label and number |
 | `--film 16mm` | Counts 40 frames to the foot, and not 35 mm's 16 |
 | `--handles FRAMES` | Gives shots this many spare frames at each end, and not 8 |
 | `--inclusive` | Reads and prints a shot's last frame, and not the first frame after it |
@@ -64,12 +67,37 @@ It exits with 1 for a bad value or shot, 2 for a bad command line or a file that
 3 if its results couldn't be written. A closed pipe, as with `| head`, ends it quietly with 141.
 NOTES.md has the finer rules.
 
+## Counting from the start of a reel
+    $ timecode convert 01:00:04:05 --rate 23.976 --start 01:00:00:00 --first-frame 1001 --to 25
+             rate    timecode     frame  35mm  seconds
+    value    23.976  01:00:04:05   1102  6+05    4.213
+    between  25      01:00:04:05   1106  6+09    4.200
+    and      25      01:00:04:06   1107  6+10    4.240
+    At 25 it lands 301/960 of the way from frame 1106 to 1107.
+
+A *place* is a value given to `convert`, a sum's first value, its total, or a shot's in, out or handle
+point. Its frame number, feet and seconds count from the start, which is frame N, 0+00 and 0.000
+seconds, and they run on backward before it. Its timecode doesn't depend on the start. A *length* is
+a shot's length, the handles, or any value in a sum after the first, and always counts from zero.
+
+**So `subtract` takes lengths from a place. To measure between two timecodes, leave these four
+options off.** With them, the second timecode is still a length, and the total is still a place.
+
+The start and the `--to` start are the same moment, and a change of rate keeps the exact time since
+then. `--to` may be the same rate, to renumber a reel.
+
+A start is a timecode with no `@`, and may have a day, as in `23:59:50:00-1d`. It's read at the rate
+and numbering of what it's used with, so `01:00:00:00` serves for drop-frame too. One with a
+semicolon can only be used where the numbering is drop-frame, but if `--to-start` is left out, the
+label carries over whatever its separators. A start that a rate can't use exits with 1, and in a list
+each such shot is a bad line.
+
 ## What's proved
 These hold for every rate and every frame, up to the 10^18 frames that can be counted.
 
 **Labels**
 - Every frame has exactly one day and label, every label on every day names exactly one frame, and
-  later ones name later frames, across midnight too. Frame 0 is 00:00:00:00.
+  later ones name later frames, across midnight too. With no start, frame 0 is 00:00:00:00.
 - The labels that drop-frame skips are never produced, and are refused on every day and with any
   separators. No others are skipped.
 - A drop-frame label is within 0.15 seconds of the clock all through the first day.
@@ -83,6 +111,23 @@ These hold for every rate and every frame, up to the 10^18 frames that can be co
   that rate or a semicolon says so, or the rate is bare and it's read among drop-frame values.
 - A rate is kept in lowest terms, and two count as one speed exactly when their ratios are equal.
 
+**Starts and places**
+
+These are proved of the steps that read a place, land it at a rate and print it. That each command
+gives them the right start, and counts its lengths from zero, is only tested.
+- At each rate, a start is the frame that its label names there. It's refused just when there's no
+  such frame, or it has a semicolon and the numbering is non-drop. Reading its label from its text,
+  and carrying it over to `--to`, are only tested.
+- A place's timecode is counted from the start's label, its frame number from the first frame's, and
+  its feet from 0+00. A start never changes a place's rate or numbering.
+- A place that's printed, in any notation, reads back as the same frame, given the same rate, film,
+  start and first frame. Printing it is never refused unless its frame number is beyond 10^18, or
+  it's more than 10^18 frames from 00:00:00:00.
+- A place lands exactly as long after the `--to` start as it was after the start.
+- Moving a shot and its start by the same number of frames leaves its range, counted from the start,
+  as it was, and a start's label has no say in the frame numbers or feet that are printed. That the
+  whole table follows, with its lengths and rounding, is only tested.
+
 **Drop-frame and non-drop**
 
 These are proved of the steps that read a sum's values, a list's lines and a rate. That each command
@@ -90,8 +135,9 @@ puts those steps together rightly is only tested.
 - If one value of a sum is drop-frame, any other at 29.97, 59.94 or 119.88 is too, unless it has
   `ndf`. If one shot of a list is drop-frame, any other at those speeds is too, unless its timecodes
   have `ndf`, or it has none and its in point does.
-- Being among drop-frame values never changes which frame a value names, and gets just the timecodes
-  with only colons and a bare rate refused. That nothing changes without such a value is only tested.
+- Before any start is applied, being among drop-frame values never changes which frame a value names,
+  and gets just the timecodes with only colons and a bare rate refused. That nothing changes without
+  such a value is only tested.
 - Each line of a list is read the same way in any order of the lines.
 - A value or a `--to` with `df` or `ndf` is read that way, and a shot is numbered as its timecodes
   are, or else as its in point is. That a bare `--to` follows what it converts is only tested.
@@ -104,18 +150,18 @@ puts those steps together rightly is only tested.
 
 **Shots**
 - A shot's range is the in and out points on its line, with or without `--inclusive`, at the speed
-  of both. A line of three words is accepted if its points are good values at one rate, and hold a
-  frame or more.
+  of both. Both count from one start, which is numbered as the shot is. A line of three words is
+  accepted if its points are good values at one rate that can use the start, and hold a frame or more.
 - Only a blank line or a comment is passed over, no other word is ignored, and a comment is never
   read as a shot. Each line that's read adds its shot to the output, and no shots are printed if
   one is bad. Cutting the list into lines, going through them all and printing that output are only
   tested.
-- At the shot's own rate, the five numbers in its table are the points that were written, the length
+- At the shot's own rate, the five counts behind its table are the points that were written, the length
   between them, and those points with exactly the handles that were asked for.
 - At another rate, the range covers all of the shot, the range with handles covers the shot and all
   of its handles, and neither would with one frame less at either end.
-- Those numbers are never refused if the shot and its handles are within 10^11 frames of frame 0,
-  and the new rate is at most a million times as fast.
+- Those counts are never refused if the shot and its handles are within 10^11 frames of the start,
+  and the new rate is at most a million times as fast. Each point is then printed as a place.
 
 No sum, division or index in the program's own code can overflow or fail, apart from its count of
 bad lines.
@@ -135,5 +181,6 @@ program would stop before it printed a wrong one. That they're in lowest terms i
 
 The tests compare every word that `convert`, `add`, `subtract` and `shots` print with a plain model
 (src/model.tests), for drawn values in every notation, at twelve rates and on both films, and with
-bare rates among drop-frame and non-drop ones. They also reorder a list's lines, and compare a whole
-day's labels with a counter. test/run.sh runs the built program on long inputs.
+bare rates among drop-frame and non-drop ones, each with drawn starts and first frames or with none.
+They also reorder a list's lines, move a shot with its start, and compare a whole day's labels with a
+counter. test/run.sh runs the built program on long inputs.
