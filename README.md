@@ -161,7 +161,8 @@ puts those steps together rightly is only tested.
 - At another rate, the range covers all of the shot, the range with handles covers the shot and all
   of its handles, and neither would with one frame less at either end.
 - Those counts are never refused if the shot and its handles are within 10^11 frames of the start,
-  and the new rate is at most a million times as fast. Each point is then printed as a place.
+  and the new rate is at most a million times as fast. That each point is then printed as a place,
+  and the length from zero, is only tested.
 
 No sum, division or index in the program's own code can overflow or fail, apart from its count of
 bad lines.
