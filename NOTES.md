@@ -1,5 +1,16 @@
 # Notes
 
+## Open question
+**Should `10000000` be 10:00:00:00, or frame 10,000,000?** The ticket "Type a timecode without its
+colons" makes any eight digits a timecode. But the program prints frame numbers of eight digits, such
+as 10080000 for 3.5 minutes at 48000, and rule 7 says that they read back. The rule is kept. So a value
+of eight digits with no day is only a timecode if it begins with 0, which no printed one does.
+
+The cost is that from 10:00:00:00 on, an editor has to type the colons or a day (`10000000+0d`). One
+who forgets gets a frame number with no warning, even in a shot such as `09595900 10000100`. To make
+those timecodes too, either rule 7 has to give way, or eight-digit frame numbers have to be printed
+another way, such as `010080000`, and those that were printed before would be misread.
+
 ## Rules that must always hold
 1. Every frame of a day has exactly one label, every label names exactly one frame, and a later
    frame has a later label.
@@ -19,6 +30,9 @@
 11. A moment is exactly as long after the `--to` start as it was after the start.
 12. Moving a shot and its start by the same number of frames never changes its frame numbers, feet,
     lengths or rounding.
+13. A timecode that's read without colons gives the same answer as it does with them.
+14. Reading timecodes without colons never changes the meaning of a value that's written with a colon
+   or a semicolon, or in feet and frames.
 
 ## Other rules
 - A shot's out point isn't part of the shot, as in an edit decision list, unless `--inclusive` is
@@ -56,7 +70,12 @@
   119.88, and whole ones such as 24.000. Any other has to be written as a ratio.
 - At a rate that isn't whole, a second of timecode has the next whole number of labels. So
   01:00:00:00 at 12.5 is 3,744 seconds.
-- Leading zeros don't matter, in a value or a rate. Any of a timecode's separators may be the semicolon.
+- Exactly eight digits, with no minus sign before them, are a timecode if they begin with 0, have a
+  day, or are a start. It has two digits for each field, at any rate, and counts as having only
+  colons. A message gives it as it was typed.
+- Eight digits before a `+` are feet, unless a day follows, as in `00000100+1d`.
+- Leading zeros don't matter, in a value or a rate, unless they bring a number to exactly eight digits
+  and so make it a timecode. Any of a timecode's separators may be the semicolon.
 - A length's timecode is the label of the frame that far from 00:00:00:00. So one drop-frame minute
   of 1,800 frames is 00:01:00;02, and a negative length wraps to the day before.
 - The seconds column is the only rounded number. It's to the nearest millisecond.
