@@ -1011,3 +1011,71 @@ test "moving a shot with its start changes only its points' timecodes" (
     expect tables[0] == tables[1]
   })
 }
+
+test "convert reads eight digits as a timecode, and any other number as a frame" with scenarios {
+  with_tool(() => {
+    arguments = "convert 01000405 00001001 0001001 000001001 -00001001 00000100+08 00000100+1d@25"
+    expect run_command("{arguments} --rate 24") == prints("""
+             rate  timecode     frame     35mm   seconds
+      value  24    01:00:04:05  86501  5406+05  3604.208
+
+             rate  timecode     frame   35mm  seconds
+      value  24    00:00:10:01    241  15+01   10.042
+
+             rate  timecode     frame   35mm  seconds
+      value  24    00:00:41:17   1001  62+09   41.708
+
+             rate  timecode     frame   35mm  seconds
+      value  24    00:00:41:17   1001  62+09   41.708
+
+             rate  timecode        frame    35mm  seconds
+      value  24    23:59:18:07-1d  -1001  -62+09  -41.708
+
+             rate  timecode     frame    35mm  seconds
+      value  24    00:01:07:00   1608  100+08   67.000
+
+             rate  timecode          frame       35mm    seconds
+      value  25    00:00:01:00+1d  2160025  135001+09  86401.000
+      """)
+  })
+}
+
+test "eight digits are drop-frame when their rate says so" with scenarios {
+  with_tool(() => {
+    expect run_command("add 01005929 00000001 --rate 29.97df --to 59.94") == prints("""
+              rate     timecode      frame      35mm   seconds
+              29.97df  01:00:59;29  109691   6855+11  3660.023
+      +       29.97df  00:00:00;01       1      0+01     0.033
+      equals  29.97df  01:01:00;02  109692   6855+12  3660.056
+      equals  59.94df  01:01:00;04  219384  13711+08  3660.056
+      """)
+  })
+}
+
+const digits_need_df_or_ndf =
+  "it has no separators, but another value is drop-frame, so write df or ndf after its rate"
+
+test "eight digits that are refused are named as they were typed" with scenarios {
+  with_tool(() => {
+    expect run_command("convert 01010000@29.97df")
+      == refuses(1, "01010000@29.97df: {skipped_label}")
+    expect run_command("subtract '01:00:04;00' 01000000 --rate 29.97")
+      == refuses(1, "01000000: {digits_need_df_or_ndf}")
+    input = "sh010 01000000 01000405\nsh020 01000405 01000824\n"
+    expect run_command("shots --rate 24", input: input) == refuses(1, """
+      line 2: 01000824: at 24 a second's frames run from 0 to 23
+      timecode: 1 bad line, so no shots were printed
+      """)
+  })
+}
+
+test "a frame number that's printed with eight digits reads back" with scenarios {
+  with_tool(() => {
+    row = "48000 00:03:30:00000 10080000 630000+00 210.000"
+    expect printed_lines("convert {each("00033000", "10080000")} --rate 48000")[1] == "value {row}"
+    expect printed_lines("add 0 10080000 --rate 48000")[2] == "+ {row}"
+    arguments = "shots --rate 24 --first-frame 10000000 --handles 0"
+    expect printed_lines(arguments, "a {each("00000000 00000100", "10000000 10000024")}")[2]
+      == "frames 10000000 10000024 24 10000000 10000024"
+  })
+}

@@ -29,8 +29,8 @@ pub fn parse(text: Str, defaults: Defaults, start: Start) -> Value {
 }
 
 pub fn notation_of(text: Str) -> Notation {
-  body = text.cut('@').0
-  if values.is_timecode(body) { :timecode } else if body.has('+') { :footage } else { :number }
+  if values.is_timecode(text) { return :timecode }
+  if text.cut('@').0.has('+') { :footage } else { :number }
 }
 
 // How far from the start a place is, given what it reads as when it's counted from zero.

@@ -20,6 +20,11 @@ test read {
   "#a 10 20", :exclusive                                   => "no shot"
 }
 
+test "eight digits number a shot as a timecode with colons does" {
+  expect read("a 1700@29.97ndf 00010002@29.97df") == "a 1700..1800 at 29.97df"
+  expect read("a 00000100@29.97df 00000200@29.97ndf") fails ShotError.different_rates(_, _)
+}
+
 test "a shot has to have frames" {
   expect read("a 10 10") fails ShotError.empty
   expect read("a 10 9", each(OutPoint.all)) fails ShotError.backward

@@ -1,4 +1,4 @@
-// The ways that people write a frame: 01:02:03;04, 1001 or 90+08, each with a rate after an @.
+// The ways that people write a frame: 01:02:03;04, 01020304, 1001 or 90+08, and a rate after an @.
 part proofs/numbering, proofs/reading_back
 
 import ./footage { Footage, Gauge }
@@ -26,6 +26,7 @@ pub table ValueError | message: Str {
   bad_seconds        | "seconds run from 0 to 59"
   not_drop_frame     | "a semicolon marks drop-frame timecode, but the rate is non-drop"
   unclear_numbering  | "it has only colons, but another value is drop-frame, so write df or ndf after its rate"
+  unclear_digits     | "it has no separators, but another value is drop-frame, so write df or ndf after its rate"
 }
 
 pub ValueError is Shown {
@@ -62,8 +63,8 @@ pub fn parse(text: Str, defaults: Defaults) -> Value {
   }
 
   // However a timecode is spelled, its label is one that its rate has, and it names that frame.
-  claim if succeeds and is_timecode(text.cut('@').0) {
-    body = text.cut('@').0
+  claim if succeeds and is_timecode(text) {
+    body = with_separators(text.cut('@').0)
     day_at = body.find_in(signs) else body.size
     timecode = Timecode { day: parse_day(body[day_at..]), label: parse_label(body[..day_at]) }
     labels.exists(timecode.label, result.rate)
@@ -71,13 +72,13 @@ pub fn parse(text: Str, defaults: Defaults) -> Value {
   }
 
   (body, written) = (text.cut('@').0, written_rate(text, defaults))
-  if is_timecode(body) {
+  if is_timecode(text) {
     rate = timecode_rate(body, written)
-    frame = parse_timecode(body, rate)
+    frame = parse_timecode(with_separators(body), rate)
 
     // A colon may be a slip for a semicolon, which would move it by 108 frames for each hour.
     if defaults.is_among_drop_frame and written.is_bare() and not rate.is_drop_frame {
-      fail ValueError.unclear_numbering
+      fail if body.has(':') { ValueError.unclear_numbering } else { ValueError.unclear_digits }
     }
 
     return Value { frame, rate }
@@ -118,7 +119,26 @@ pub spec fn says_non_drop(text: Str, defaults: Defaults) -> Bool {
 
 const separators = ascii_set(":;")
 
-pub fn is_timecode(text: Str) -> Bool { text.find_in(separators) is not none }
+// Whether a value, which may have its rate, is written as a timecode.
+pub fn is_timecode(text: Str) -> Bool {
+  body = text.cut('@').0
+  if body.find_in(separators) is not none { return true }
+
+  // The frame numbers from 10000000 to 99999999 are printed just like that, and have to read back.
+  is_keypad_form(body) and (body.starts_with("0") or body.ends_with("d"))
+}
+
+// Eight digits and then at most a day, as in 01000405 or 00000100+1d. Feet never end with a d.
+fn is_keypad_form(text: Str) -> Bool {
+  day_at = text.find_in(signs) else text.size
+  day_at == 8 and rates.is_digits(text[..day_at]) and (day_at == text.size or text.ends_with("d"))
+}
+
+// Puts in the colons that a timecode was typed without.
+fn with_separators(text: Str) -> Text {
+  if not is_keypad_form(text) { return text }
+  "{text[..2]}:{text[2..4]}:{text[4..6]}:{text[6..]}"
+}
 
 // A semicolon makes a timecode drop-frame. Colons don't make it non-drop if its rate says df, since
 // a semicolon has to be quoted in a shell.

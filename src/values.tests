@@ -25,6 +25,43 @@ test read {
   "-0+01@24"                => "-1 at 24"
 }
 
+test "eight digits are a timecode, with or without a day" {
+  expect read("01000405@24") == "86501 at 24"
+  expect read("00001001@24") == "241 at 24"
+  expect read("00000199@48000") == "48099 at 48000"
+  expect read("01020304@29.97") == "111694 at 29.97ndf"
+  expect read("01020304@29.97df") == "111582 at 29.97df"
+  expect read("00000100+1d@25") == "2160025 at 25"
+  expect read("23595923-1d@24") == "-1 at 24"
+  expect read("10000000+0d@25") == "900000 at 25"
+}
+
+test "other numbers, feet and rates aren't timecodes" {
+  expect read(each("0001001@24", "000001001@24", "1001@00000024")) == "1001 at 24"
+  expect read("-00001001@24") == "-1001 at 24"
+  expect read("-0001001@24") == "-1001 at 24"
+  expect read(each("00000100+08@24", "00100+08@24", "100+00000008@24")) == "1608 at 24"
+  expect read("00000100+08@29.97df") == "1608 at 29.97df"
+}
+
+test "eight digits that could have been printed are still a frame number" {
+  number = each(10_000_000, 10_080_000, 23_595_923, 24_000_000, 99_999_999)
+  expect read("{number}@24") == "{number} at 24"
+}
+
+test "eight digits are refused as they would be with colons" {
+  expect read("01000405") fails ValueError.no_rate
+  expect read("24000000+0d@24") fails ValueError.bad_hours
+  expect read("00600000@24") fails ValueError.bad_minutes
+  expect read("00006000@24") fails ValueError.bad_seconds
+  expect read("00000024@24") fails LabelError.past_last_frame(_)
+  expect read(each("01010000@29.97df", "00010003-1d@59.94df")) fails LabelError.skipped(_)
+  expect read("00000000+9223372036854775807d@24") fails TooManyFrames {}
+  body = each("0000100+1d", "000000100+1d", "-00000100+1d", "00000100-1", "00000100+d", "00000100d")
+  expect read("{body}@24") fails ValueError.malformed
+  expect read(each("0100040x@24", "0é00405@24", "01000405:00@24")) fails ValueError.malformed
+}
+
 fn timecode(text: Str) -> Text {
   value = parse(text, Defaults {})
   timecode_text(value.frame, value.rate)
