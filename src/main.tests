@@ -1079,3 +1079,68 @@ test "a frame number that's printed with eight digits reads back" with scenarios
       == "frames 10000000 10000024 24 10000000 10000024"
   })
 }
+
+test "a sum may mix the two ways to type a timecode, and --first-frame is still a number"
+    with scenarios {
+  with_tool(() => {
+    arguments = "subtract 01001000 00000408 00:00:01:00 12 --rate 24"
+      + " --start 01000000 --first-frame 00001001"
+    expect run_command(arguments) == prints("""
+              rate  timecode     frame   35mm  seconds
+              24    01:00:10:00   1241  15+00   10.000
+      -       24    00:00:04:08    104   6+08    4.333
+      -       24    00:00:01:00     24   1+08    1.000
+      -       24    00:00:00:12     12   0+12    0.500
+      equals  24    01:00:04:04   1101   6+04    4.167
+      """)
+  })
+}
+
+test "a shot's points and both starts may be eight digits, which leave a name as it is"
+    with scenarios {
+  with_tool(() => {
+    arguments =
+      "shots --rate 23.976 --start 01000000 --first-frame 1001 --to 25 --to-start 10000000"
+    input = "sh010 01000000 01000405\n01000405 01:00:04:05 01000912\n"
+    expect run_command(arguments, input: input) == prints("""
+      sh010 at 23.976           in          out       length    handle in   handle out
+        timecode       01:00:00:00  01:00:04:05  00:00:04:05  00:59:59:16  01:00:04:13
+        frames                1001         1102          101          993         1110
+        35mm                  0+00         6+05         6+05        -0+08         6+13
+      sh010 at 25               in          out       length    handle in   handle out
+        timecode       10:00:00:00  10:00:04:06  00:00:04:06  09:59:59:16  10:00:04:14
+        frames                1001         1107          106          992         1115
+        35mm                  0+00         6+10         6+10        -0+09         7+02
+      Rounding outward at 25 adds 0 of a frame before the shot and 659/960 after it.
+
+      01000405 at 23.976           in          out       length    handle in   handle out
+        timecode          01:00:04:05  01:00:09:12  00:00:05:07  01:00:03:21  01:00:09:20
+        frames                   1102         1229          127         1094         1237
+        35mm                     6+05        14+04         7+15         5+13        14+12
+      01000405 at 25               in          out       length    handle in   handle out
+        timecode          10:00:04:05  10:00:09:13  00:00:05:08  10:00:03:21  10:00:09:22
+        frames                   1106         1239          133         1097         1248
+        35mm                     6+09        14+14         8+05         6+00        15+07
+      Rounding outward at 25 adds 301/960 of a frame before the shot and 21/80 after it.
+      """)
+  })
+}
+
+test "eight digits are still a number in the other options" with scenarios {
+  with_tool(() => {
+    padded = "shots -r 00000024 --handles 00000100 --to 00000100 --to-first-frame 00001001"
+    expect printed_lines(padded, "a 0 10")
+      == printed_lines("shots -r 24 --handles 100 --to 100 --to-first-frame 1001", "a 0 10")
+  })
+}
+
+test "a start of eight digits is refused as it is with colons, and named as it was typed"
+    with scenarios {
+  with_tool(() => {
+    expect run_command("convert 100 --rate 24 --start 01600000")
+      == refuses(2, "--start 01600000: minutes run from 0 to 59")
+    expect run_command(
+      "convert 100 --rate 24 --to 29.97df {each("--start", "--to-start")} 10010000"
+    ) == refuses(1, "100: the start 10010000 can't be used at 29.97df: {skipped_label}")
+  })
+}

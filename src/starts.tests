@@ -9,6 +9,10 @@ test frame {
   "1;2:003:4", "29.97df"    => 111_582
   "23:59:50:00-1d", "25"    => -250
   "00:00:00:00+1d", "24"    => 2_073_600
+  "01020304", "29.97df"     => 111_582
+  "01020304", "29.97ndf"    => 111_694
+  "10000000", "25"          => 900_000
+  "23595000-1d", "25"       => -250
 }
 
 test "a start has to be a timecode with no rate" {
@@ -18,6 +22,15 @@ test "a start has to be a timecode with no rate" {
   expect parse("24:00:00:00", 0) fails ValueError.bad_hours
   expect parse("00:60:00:00", 0) fails ValueError.bad_minutes
   expect parse("00:00:60:00", 0) fails ValueError.bad_seconds
+}
+
+test "a start without colons has to have eight digits, and fields that are in range" {
+  text = each("1000000", "001000000", "-01000000", "01000000+08", "25000000+08", "01000000+d")
+  expect parse(text, 0) fails StartError.not_a_timecode
+  expect parse("01000000@24", 0) fails StartError.has_rate
+  expect parse("24000000", 0) fails ValueError.bad_hours
+  expect parse("00600000", 0) fails ValueError.bad_minutes
+  expect parse("00006000", 0) fails ValueError.bad_seconds
 }
 
 test "a start is refused at a rate that doesn't have it" {

@@ -176,8 +176,10 @@ fn parse_timecode(text: Str, rate: Rate) -> Frame {
 }
 
 // Reads a timecode that has no rate yet. It returns none if its frames or its day are too many to
-// count, since only a rate can refuse those.
-pub fn parse_without_rate(text: Str) -> Timecode? {
+// count, since only a rate can refuse those. It can't be a frame number, so any eight digits will
+// do.
+pub fn parse_without_rate(typed: Str) -> Timecode? {
+  text = with_separators(typed)
   day_at = text.find_in(signs) else text.size
   (clock, some(last)) =
     text[..day_at].replace(";", ":").cut_last(':') else fail ValueError.malformed
