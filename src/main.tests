@@ -453,7 +453,9 @@ test "a sum is refused just when it has a drop-frame value and colons at a bare 
   with_tool(() => {
     ran = run_command(typed_command(each("add", "subtract"), terms))
     if terms.first_where(term => term.typing.is_refused(group)) is some(bad) {
-      expect ran == refuses(1, "{bad.text(first.typing.rate)}: {needs_df_or_ndf}")
+      typed = bad.text(first.typing.rate)
+      reason = if typed.has(':') { needs_df_or_ndf } else { digits_need_df_or_ndf }
+      expect ran == refuses(1, "{typed}: {reason}")
     } else {
       expect ran.exit_code == 0
     }
@@ -1142,5 +1144,48 @@ test "a start of eight digits is refused as it is with colons, and named as it w
     expect run_command(
       "convert 100 --rate 24 --to 29.97df {each("--start", "--to-start")} 10010000"
     ) == refuses(1, "100: the start 10010000 can't be used at 29.97df: {skipped_label}")
+  })
+}
+
+// Each field may be out of range.
+type HourField = Int where 0 <= it <= 25
+type Field = Int where 0 <= it <= 62
+
+// Each _ is a timecode.
+table Use       | arguments: Str                       | input: Str                | is_start: Bool {
+  converted     | "convert _ --start 1:0:0:0 --to 25"  | ""                        | false
+  first_term    | "add _ 100 --start 1:0:0:0"          | ""                        | false
+  later_term    | "subtract 100 _ --first-frame 1001"  | ""                        | false
+  by_drop_frame | "add '0:0:1;0@59.94' _"              | ""                        | false
+  in_point      | "shots --start 1:0:0:0 --to 59.94"   | "a _ 0:0:0:0+200d"        | false
+  out_point     | "shots --inclusive"                  | "a -999999999@29.97ndf _" | false
+  start         | "convert 100 --to 29.97df --start _" | ""                        | true
+  to_start      | "shots --to 59.94 --to-start _"      | "a 0 10"                  | true
+}
+
+test "a timecode without its colons gives the same answer as with them, or the same exit code" (
+  hours: HourField,
+  rest: [Field; 3],
+  day: i8?,
+  rate: TypedRate,
+) with scenarios {
+  use = each(Use.all)
+  fields = [hours, rest[0], rest[1], rest[2]].map(field => field.zero_pad(2))
+  suffix = match day {
+    some(days) => if days < 0 { "{days}d" } else { "+{days}d" }
+    none => if hours < 10 or use.is_start { "" } else { "+0d" }  // or it would be a frame number
+  }
+
+  (digits, colons) = (fields.join("") + suffix, fields.join(":") + suffix)
+  with_tool(() => {
+    runs = [digits, colons].map(
+      typed => run_command(
+        "{use.arguments.replace("_", typed)} --rate {rate.text()}",
+        input: use.input.replace("_", typed),
+      )
+    )
+
+    stderr = runs[1].stderr.replace(colons, digits).replace(needs_df_or_ndf, digits_need_df_or_ndf)
+    expect runs[0] == CommandResult { ..runs[1], stderr }
   })
 }

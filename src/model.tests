@@ -73,13 +73,36 @@ type MinuteOfDay = Int where 0 <= it < 24 * 60
 type Second = Int where 0 <= it < 60
 type FrameField = Int where 0 <= it <= 30
 
-// A start as it's typed.
-pub data Label { day: i8, minute: MinuteOfDay, second: Second, frame: FrameField, is_drop: Bool }
+// A start as it's typed. One with a semicolon isn't typed on the keypad.
+pub data Label {
+  day: i8,
+  minute: MinuteOfDay,
+  second: Second,
+  frame: FrameField,
+  is_drop: Bool,
+  is_keypad: Bool,
+}
 
 pub fn Label.text(self) -> Text {
   separator = if @is_drop { ";" } else { ":" }
   suffix = if @day > 0 { "+{@day}d" } else if @day < 0 { "{@day}d" } else { "" }
+  if @is_keypad and not @is_drop {
+    return eight_digits([@minute / 60, @minute % 60, @second, @frame]) + suffix
+  }
+
   "{@minute / 60}:{@minute % 60}:{@second}{separator}{@frame}{suffix}"
+}
+
+fn eight_digits(fields: [Int]) -> Text { fields.map(field => field.zero_pad(2)).join("") }
+
+// A value's timecode as it's typed on the keypad. It keeps its colons if its frames need a third
+// digit, and is given a day where it would otherwise look like a frame number that's printed.
+fn on_keypad(with_colons: Str) -> Text {
+  day_at = with_colons.find_in(ascii_set("+-")) else with_colons.size
+  fields = with_colons[..day_at].split(':').map(field => field.to_int() else panic("not a field"))
+  if fields[3] > 99 { return with_colons }
+  day = if day_at == with_colons.size and fields[0] >= 10 { "+0d" } else { with_colons[day_at..] }
+  eight_digits(fields) + day
 }
 
 // Counts the frames of each minute before it. It returns none if the speed can't use the label.
@@ -281,6 +304,7 @@ pub fn TypedRate.speed(self, if_bare: Bool) -> Speed {
 pub table Form | notation: Notation {
   colons       | :timecode
   semicolon    | :timecode
+  keypad       | :timecode
   frames       | :frames
   footage      | :footage
 }
@@ -293,7 +317,11 @@ fn Typing.speed_alone(self) -> Speed { @rate.speed(@form is :semicolon) }
 pub fn Typing.text(self, frame: Int, default_rate: TypedRate, start: Zero = Zero {}) -> Text {
   body = start.spelled(frame, @form.notation, @speed_alone(), :wide)
   rate = if @rate.text() == default_rate.text() { "" } else { "@{@rate.text()}" }
-  if @form is :colons { body.replace(";", ":") + rate } else { body + rate }
+  match @form {
+    :colons => body.replace(";", ":") + rate
+    :keypad => on_keypad(body.replace(";", ":")) + rate
+    else => body + rate
+  }
 }
 
 pub fn has_drop_frame(group: [Typing]) -> Bool {
@@ -302,7 +330,7 @@ pub fn has_drop_frame(group: [Typing]) -> Bool {
 
 // `group` is all the values of its sum or its list.
 pub fn Typing.is_refused(self, group: [Typing]) -> Bool {
-  @form is :colons
+  @form is :colons | :keypad
     and @rate.suffix is :bare
     and @rate.family.drop is not none
     and has_drop_frame(group)
