@@ -41,9 +41,8 @@ pub fn since_start(written: Frame, notation: Notation, origin: Origin) -> Frame 
 // How many frames after the start a place is, if its text reads as `frame` when counted from zero.
 // It's written from the rule, and shares nothing with the code.
 pub spec fn distance(text: Str, frame: Int, origin: Origin) -> Int {
-  body = text.cut('@').0
-  if body.has(':') or body.has(';') { return frame - origin.frame }
-  if body.has('+') { frame } else { frame - origin.number }
+  if values.is_written_as_timecode(text) { return frame - origin.frame }
+  if text.cut('@').0.has('+') { frame } else { frame - origin.number }
 }
 
 // A place is refused if it's too large to be read back in this notation.

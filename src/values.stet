@@ -1,5 +1,5 @@
 // The ways that people write a frame: 01:02:03;04, 01020304, 1001 or 90+08, and a rate after an @.
-part proofs/numbering, proofs/reading_back
+part proofs/keypad, proofs/numbering, proofs/reading_back
 
 import ./footage { Footage, Gauge }
 import ./frames { Frame, TooManyFrames }
@@ -121,6 +121,8 @@ const separators = ascii_set(":;")
 
 // Whether a value, which may have its rate, is written as a timecode.
 pub fn is_timecode(text: Str) -> Bool {
+  claim result == is_written_as_timecode(text)
+
   body = text.cut('@').0
   if body.find_in(separators) is not none { return true }
 
@@ -130,12 +132,16 @@ pub fn is_timecode(text: Str) -> Bool {
 
 // Eight digits and then at most a day, as in 01000405 or 00000100+1d. Feet never end with a d.
 fn is_keypad_form(text: Str) -> Bool {
+  claim result == is_eight_digits(text)
+
   day_at = text.find_in(signs) else text.size
   day_at == 8 and rates.is_digits(text[..day_at]) and (day_at == text.size or text.ends_with("d"))
 }
 
 // Puts in the colons that a timecode was typed without.
 fn with_separators(text: Str) -> Text {
+  claim if is_eight_digits(text) { is_with_colons(result, text) } else { result == text }
+
   if not is_keypad_form(text) { return text }
   "{text[..2]}:{text[2..4]}:{text[4..6]}:{text[6..]}"
 }

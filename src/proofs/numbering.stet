@@ -2,13 +2,13 @@
 part of values
 
 // It never moves one of them, and only gets one refused that has just colons and a bare rate.
+// A timecode that's typed without them counts as having them.
 pub proof fn only_colons_at_a_bare_rate_are_refused(text: Str, given: Defaults) {
   spec alone = Defaults { ..given, is_among_drop_frame: false }
   spec among = Defaults { ..given, is_among_drop_frame: true }
-  spec body = text.cut('@').0
 
   claim if parse(text, alone) returns value {
-    if is_timecode(body) and not value.rate.is_drop_frame and written_rate(text, given).is_bare() {
+    if is_timecode(text) and not value.rate.is_drop_frame and written_rate(text, given).is_bare() {
       parse(text, among) fails
     } else {
       parse(text, among) returns same and same.frame == value.frame

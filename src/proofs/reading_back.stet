@@ -19,7 +19,7 @@ pub proof fn footage_reads_back(frame: Frame, written: WrittenRate, gauge: Gauge
 pub proof fn a_timecode_reads_back(frame: Frame, written: WrittenRate, gauge: Gauge) {
   claim parse(timecode_text(frame, written.rate), Defaults { rate: written, gauge })
     == Value { frame, rate: written.rate }
-  claim is_timecode(timecode_text(frame, written.rate).cut('@').0)
+  claim is_timecode(timecode_text(frame, written.rate))
 
   rate = written.rate
   Timecode { day, label } = timecodes.timecode_of(frame, rate)

@@ -1,0 +1,54 @@
+// Which values are timecodes, and why leaving out the colons changes nothing.
+part of values
+
+// These three are written from the rule, and share nothing with the code.
+pub spec fn is_written_as_timecode(text: Str) -> Bool {
+  body = text.cut('@').0
+  body.has(':') or body.has(';') or (is_eight_digits(body) and (body[0] == '0' or body.size > 8))
+}
+
+// Whatever follows the digits has to be shaped like a day.
+pub spec fn is_eight_digits(body: [u8]) -> Bool {
+  body.size >= 8
+    and (every at in 0..8 { body[at] is '0'..='9' })
+    and (body.size == 8 or (body[8] is '+' | '-' and body[body.size - 1] == 'd'))
+}
+
+pub spec fn is_with_colons(colons: [u8], digits: [u8]) -> Bool {
+  digits.size >= 8
+    and colons == digits[..2] + ":" + digits[2..4] + ":" + digits[4..6] + ":" + digits[6..]
+}
+
+// It has the same frame and rate, or both are refused. It also has the same say in how its shot,
+// its sum or its list is numbered.
+pub proof fn a_value_needs_no_colons(digits: Str, colons: Str, defaults: Defaults) {
+  require is_eight_digits(digits.cut('@').0), is_written_as_timecode(digits)
+  require is_with_colons(colons, digits)
+
+  claim if parse(digits, defaults) returns value {
+    parse(colons, defaults) returns same and same == value
+  } else {
+    parse(colons, defaults) fails
+  }
+
+  claim is_timecode(digits) and is_timecode(colons)
+  claim says_drop_frame(digits, defaults) == says_drop_frame(colons, defaults)
+}
+
+// This is how a start is read, and there the digits needn't begin with 0.
+pub proof fn a_label_needs_no_colons(digits: Str, colons: Str) {
+  require is_eight_digits(digits), is_with_colons(colons, digits)
+
+  claim if parse_without_rate(digits) returns timecode {
+    parse_without_rate(colons) returns same and same == timecode
+  } else {
+    parse_without_rate(colons) fails
+  }
+}
+
+// However many digits a film length has, it's never taken for a timecode.
+pub proof fn feet_are_still_feet(text: Str, defaults: Defaults) {
+  claim if parse_footage(text.cut('@').0) returns length and parse(text, defaults) returns value {
+    not is_timecode(text) and value.frame == footage.frame_of(length, defaults.gauge)
+  }
+}
