@@ -42,6 +42,7 @@ comment, so a shot's name can't begin with #: that line is passed over.
 | To write | Use |
 |-|-|
 | a timecode | `01:02:03:04`. On the next day or the one before, `00:00:01:00+1d` or `23:59:59:00-1d` |
+| a timecode without its colons | Exactly eight digits: `01020304`, or `00000100+1d@25`. From 10:00:00:00 on, a value needs a day, as in `10000000+0d` |
 | a drop-frame timecode | `'01:02:03;04'`, quoted for the shell, or colons with a rate that ends in `df` |
 | a frame number | `1001` or `-8`. Frame 0 is 00:00:00:00, unless `--start` or `--first-frame` is given |
 | feet and frames | `90+08` |
@@ -57,6 +58,11 @@ comment, so a shot's name can't begin with #: that line is passed over.
 | `--film 16mm` | Counts 40 frames to the foot, and not 35 mm's 16 |
 | `--handles FRAMES` | Gives shots this many spare frames at each end, and not 8 |
 | `--inclusive` | Reads and prints a shot's last frame, and not the first frame after it |
+
+Eight digits count as a timecode with only colons. **But `10000000` to `99999999` are frame numbers,**
+since the program prints those and they have to read back. So from 10:00:00:00 on, type a value's
+colons or give it a day. A start is always a timecode, so `--start 10000000` is 10:00:00:00. A number
+with more or fewer digits, or with a minus sign, is a frame number.
 
 A *bare* rate is 29.97, 59.94 or 119.88 with no `df` or `ndf`. If any value in a sum or a shot list
 is drop-frame, so are its frame numbers and film lengths at a bare rate. A timecode there with only
@@ -107,6 +113,11 @@ These hold for every rate and every frame, up to the 10^18 frames that can be co
   frames from 0.
 - A timecode, a frame number or a film length that's printed reads back on its own as the same frame,
   given the same rate and film. Reading back the name of the rate is only tested.
+- A value is a timecode just when it has a colon or a semicolon, or is eight digits that begin with 0
+  or have a day. A film length is never taken for one.
+- A timecode without its colons is read as the same frame and rate as with them, or both are refused.
+  A start is read as the same label. That each command then prints the same, with the same exit code,
+  is only tested.
 - A value runs at the speed after its `@`, or else at the default one. It's drop-frame just when
   that rate or a semicolon says so, or the rate is bare and it's read among drop-frame values.
 - A rate is kept in lowest terms, and two count as one speed exactly when their ratios are equal.
@@ -183,5 +194,6 @@ program would stop before it printed a wrong one. That they're in lowest terms i
 The tests compare every word that `convert`, `add`, `subtract` and `shots` print with a plain model
 (src/model.tests), for drawn values in every notation, at twelve rates and on both films, and with
 bare rates among drop-frame and non-drop ones, each with drawn starts and first frames or with none.
-They also reorder a list's lines, move a shot with its start, and compare a whole day's labels with a
-counter. test/run.sh runs the built program on long inputs.
+They also reorder a list's lines, move a shot with its start, type a timecode with and without its
+colons, and compare a whole day's labels with a counter. test/run.sh runs the built program on long
+inputs.

@@ -872,6 +872,13 @@ test "each command's help lists the options for a start" with scenarios {
   })
 }
 
+test "the help shows a timecode without its colons" with scenarios {
+  with_tool(() => {
+    help = run_command("--help").stdout
+    expect help.contains("01020304") and help.contains("10000000+0d")
+  })
+}
+
 test "a shot's points count from the start, and its length from zero" with scenarios {
   with_tool(() => {
     arguments = "shots --rate 23.976 --to 25 --start 01:00:00:00 --first-frame 1001"
