@@ -66,6 +66,8 @@ pub proof fn a_shot_moves_with_its_start(
       and start.at(range.rate) returns origin
       and moved_start.at(range.rate) returns moved_origin {
     a_point_moves_with_its_start(in_text, moved_in, origin, moved_origin, defaults)
+
+    // The same goes for the out point, so both ends of the range stay where they were.
     a_point_moves_with_its_start(out_text, moved_out, origin, moved_origin, defaults)
   }
 }
