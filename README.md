@@ -113,11 +113,12 @@ These hold for every rate and every frame, up to the 10^18 frames that can be co
   frames from 0.
 - A timecode, a frame number or a film length that's printed reads back on its own as the same frame,
   given the same rate and film. Reading back the name of the rate is only tested.
-- A value is a timecode just when it has a colon or a semicolon, or is eight digits that begin with 0
-  or have a day. A film length is never taken for one.
-- A timecode without its colons is read as the same frame and rate as with them, or both are refused.
-  A start is read as the same label. That each command then prints the same, with the same exit code,
-  is only tested.
+- A value is a timecode if it has a colon or a semicolon. Eight digits are one too, if they begin
+  with 0 or a day follows them. Nothing else is, so a film length is never taken for one.
+- Such eight digits are read as the same frame and rate as with their colons, or both are refused.
+  **That leaves out a value from 10:00:00:00 on with no day,** such as `10000405`, which is a frame
+  number. In a start, any eight digits are the same label as with their colons. That each command
+  then prints the same, with the same exit code, is only tested.
 - A value runs at the speed after its `@`, or else at the default one. It's drop-frame just when
   that rate or a semicolon says so, or the rate is bare and it's read among drop-frame values.
 - A rate is kept in lowest terms, and two count as one speed exactly when their ratios are equal.
@@ -129,15 +130,15 @@ gives them the right start, and counts its lengths from zero, is only tested.
 - At each rate, a start is the frame that its label names there. It's refused just when there's no
   such frame, or it has a semicolon and the numbering is non-drop. Reading its label from its text,
   and carrying it over to `--to`, are only tested.
-- A place's timecode is counted from the start's label, its frame number from the first frame's, and
-  its feet from 0+00. A start never changes a place's rate or numbering.
+- The start's label, the first frame's number and 0+00 all name the same frame, and every place is
+  measured from it. A start never changes a place's rate or numbering.
 - A place that's printed, in any notation, reads back as the same frame, given the same rate, film,
   start and first frame. Printing it is never refused unless its frame number is beyond 10^18, or
   it's more than 10^18 frames from 00:00:00:00.
 - A place lands exactly as long after the `--to` start as it was after the start.
-- Moving a shot and its start by the same number of frames leaves its range, counted from the start,
-  as it was, and a start's label has no say in the frame numbers or feet that are printed. That the
-  whole table follows, with its lengths and rounding, is only tested.
+- Moving a shot and its start by the same number of frames doesn't change the frame numbers or feet
+  of its in and out points. That the whole table follows, with its lengths and rounding, is only
+  tested.
 
 **Drop-frame and non-drop**
 
@@ -146,9 +147,9 @@ puts those steps together rightly is only tested.
 - If one value of a sum is drop-frame, any other at 29.97, 59.94 or 119.88 is too, unless it has
   `ndf`. If one shot of a list is drop-frame, any other at those speeds is too, unless its timecodes
   have `ndf`, or it has none and its in point does.
-- Before any start is applied, being among drop-frame values never changes which frame a value names,
-  and gets just the timecodes with only colons and a bare rate refused. That nothing changes without
-  such a value is only tested.
+- With no start, a value names the same frame among drop-frame values as it does alone. The one
+  exception is a timecode with a bare rate and no semicolon, which is refused. That a bare rate stays
+  non-drop in a sum or a list with no drop-frame value is only tested.
 - Each line of a list is read the same way in any order of the lines.
 - A value or a `--to` with `df` or `ndf` is read that way, and a shot is numbered as its timecodes
   are, or else as its in point is. That a bare `--to` follows what it converts is only tested.
@@ -164,24 +165,28 @@ puts those steps together rightly is only tested.
   of both. Both count from one start, which is numbered as the shot is. A line of three words is
   accepted if its points are good values at one rate that can use the start, and hold a frame or more.
 - Only a blank line or a comment is passed over, no other word is ignored, and a comment is never
-  read as a shot. Each line that's read adds its shot to the output, and no shots are printed if
-  one is bad. Cutting the list into lines, going through them all and printing that output are only
-  tested.
-- At the shot's own rate, the five counts behind its table are the points that were written, the length
-  between them, and those points with exactly the handles that were asked for.
+  read as a shot. Here a comment begins at any word that starts with #, even a shot's name, and only
+  plain spaces and tabs separate words.
+- Each line that's read adds its shot to the output, and no shots are printed if one is bad. Cutting
+  the list into lines, going through them all and printing that output are only tested.
+- At the shot's own rate, its in and out points are the ones that were written, its length is the
+  frames between them, and its handles are exactly as long as was asked.
 - At another rate, the range covers all of the shot, the range with handles covers the shot and all
   of its handles, and neither would with one frame less at either end.
-- Those counts are never refused if the shot and its handles are within 10^11 frames of the start,
-  and the new rate is at most a million times as fast. That each point is then printed as a place,
-  and the length from zero, is only tested.
+- Working out those points and lengths never fails if the shot and its handles are within 10^11 frames
+  of the start, and the new rate is at most a million times as fast. That each point is then printed
+  as a place, and the length from zero, is only tested.
 
 No sum, division or index in the program's own code can overflow or fail, apart from its count of
-bad lines.
+bad lines and the checks below.
 
 ## What's checked on every call
 The fractions that say where a moment lands, and what rounding outward adds, are exact. That proof
 relies on a check as each is reduced, since the library's greatest common divisor isn't proved. The
 program would stop before it printed a wrong one. That they're in lowest terms is only tested.
+
+Each division of an exact time, in a sum, a change of rate or the seconds column, checks that it isn't
+by zero, and would stop the program if it were.
 
 ## What's only tested
 - What the text means: the order of a timecode's or a film length's fields, the sign of a day, the
