@@ -1196,3 +1196,27 @@ test "a timecode without its colons gives the same answer as with them, or the s
     expect runs[0] == CommandResult { ..runs[1], stderr }
   })
 }
+
+test "eight digits are a timecode from ten hours on too" with scenarios {
+  with_tool(() => {
+    input = "a 09595900 10000100\nsh010 10000000 10000405\n"
+    expect run_command("shots --rate 25 --start 10000000", input: input) == prints("""
+      a at 25              in          out       length    handle in   handle out
+        timecode  09:59:59:00  10:00:01:00  00:00:02:00  09:59:58:17  10:00:01:08
+        frames            -25           25           50          -33           33
+        35mm            -1+09         1+09         3+02        -2+01         2+01
+
+      sh010 at 25           in          out       length    handle in   handle out
+        timecode   10:00:00:00  10:00:04:05  00:00:04:05  09:59:59:17  10:00:04:13
+        frames               0          105          105           -8          113
+        35mm              0+00         6+09         6+09        -0+08         7+01
+      """)
+  })
+}
+
+test "from ten hours on, eight digits are refused as they are with colons" with scenarios {
+  with_tool(() => {
+    expect run_command("convert 10000025 --rate 25")
+      == refuses(1, "10000025: at 25 a second's frames run from 0 to 24")
+  })
+}
