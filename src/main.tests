@@ -1159,15 +1159,15 @@ type HourField = Int where 0 <= it <= 25
 type Field = Int where 0 <= it <= 62
 
 // Each _ is a timecode.
-table Use       | arguments: Str                       | input: Str                | is_start: Bool {
-  converted     | "convert _ --start 1:0:0:0 --to 25"  | ""                        | false
-  first_term    | "add _ 100 --start 1:0:0:0"          | ""                        | false
-  later_term    | "subtract 100 _ --first-frame 1001"  | ""                        | false
-  by_drop_frame | "add '0:0:1;0@59.94' _"              | ""                        | false
-  in_point      | "shots --start 1:0:0:0 --to 59.94"   | "a _ 0:0:0:0+200d"        | false
-  out_point     | "shots --inclusive"                  | "a -999999999@29.97ndf _" | false
-  start         | "convert 100 --to 29.97df --start _" | ""                        | true
-  to_start      | "shots --to 59.94 --to-start _"      | "a 0 10"                  | true
+table Use       | arguments: Str                       | input: Str {
+  converted     | "convert _ --start 1:0:0:0 --to 25"  | ""
+  first_term    | "add _ 100 --start 1:0:0:0"          | ""
+  later_term    | "subtract 100 _ --first-frame 1001"  | ""
+  by_drop_frame | "add '0:0:1;0@59.94' _"              | ""
+  in_point      | "shots --start 1:0:0:0 --to 59.94"   | "a _ 0:0:0:0+200d"
+  out_point     | "shots --inclusive"                  | "a -999999999@29.97ndf _"
+  start         | "convert 100 --to 29.97df --start _" | ""
+  to_start      | "shots --to 59.94 --to-start _"      | "a 0 10"
 }
 
 test "a timecode without its colons gives the same answer as with them, or the same exit code" (
@@ -1180,7 +1180,7 @@ test "a timecode without its colons gives the same answer as with them, or the s
   fields = [hours, rest[0], rest[1], rest[2]].map(field => field.zero_pad(2))
   suffix = match day {
     some(days) => if days < 0 { "{days}d" } else { "+{days}d" }
-    none => if hours < 10 or use.is_start { "" } else { "+0d" }  // or it would be a frame number
+    none => ""
   }
 
   (digits, colons) = (fields.join("") + suffix, fields.join(":") + suffix)

@@ -29,7 +29,11 @@ pub type Notation = timecode | frames | footage
 fn spelled(frame: Int, notation: Notation, speed: Speed, film: Film) -> Text {
   match notation {
     :timecode => timecode(frame, speed)
-    :frames => "{frame}"
+    :frames => if speed.labels <= 120 and 10_000_000 <= frame <= 99_999_999 {
+      "0{frame}"
+    } else {
+      "{frame}"
+    }
     :footage => "{sign(frame)}{frame.abs() / film.foot}+{(frame.abs() % film.foot).zero_pad(2)}"
   }
 }
@@ -95,14 +99,13 @@ pub fn Label.text(self) -> Text {
 
 fn eight_digits(fields: [Int]) -> Text { fields.map(field => field.zero_pad(2)).join("") }
 
-// A value's timecode as it's typed on the keypad. It keeps its colons if its frames need a third
-// digit, and is given a day where it would otherwise look like a frame number that's printed.
+// A value's timecode as it's typed on the keypad, at up to 120 frames a second. It keeps its colons
+// if its frames need a third digit.
 fn on_keypad(with_colons: Str) -> Text {
   day_at = with_colons.find_in(ascii_set("+-")) else with_colons.size
   fields = with_colons[..day_at].split(':').map(field => field.to_int() else panic("not a field"))
   if fields[3] > 99 { return with_colons }
-  day = if day_at == with_colons.size and fields[0] >= 10 { "+0d" } else { with_colons[day_at..] }
-  eight_digits(fields) + day
+  eight_digits(fields) + with_colons[day_at..]
 }
 
 // Counts the frames of each minute before it. It returns none if the speed can't use the label.
@@ -169,7 +172,7 @@ pub fn Reel.usable_at(self, speeds: [Speed], to_speeds: [Speed]) -> Reel {
 }
 
 // What a place is spelled from. Its timecode means what it always did.
-pub fn Zero.count(self, frame: Int, notation: Notation) -> Int {
+fn Zero.count(self, frame: Int, notation: Notation) -> Int {
   match notation {
     :timecode => frame
     :frames => @number + (frame - @frame)
@@ -205,8 +208,8 @@ pub fn Sheet.show_time(edit self, ticks: Int, speed: Speed, start: Zero) {
 
   @show_frame("between", frame, speed, start)
   @show_frame("and", frame + 1, speed, start)
-  number = start.count(frame, :frames)
-  way = "{fraction(past, speed)} of the way from frame {number} to {number + 1}"
+  numbers = [frame, frame + 1].map(side => start.spelled(side, :frames, speed, @film))
+  way = "{fraction(past, speed)} of the way from frame {numbers.join(" to ")}"
   @notes.push("At {speed.written} it lands {way}.")
 }
 

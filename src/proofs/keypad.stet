@@ -22,8 +22,12 @@ pub spec fn is_with_colons(colons: [u8], digits: [u8]) -> Bool {
 // It has the same frame and rate, or both are refused. It also has the same say in how its shot,
 // its sum or its list is numbered.
 pub proof fn a_value_needs_no_colons(digits: Str, colons: Str, defaults: Defaults) {
-  require is_eight_digits(digits.cut('@').0), is_written_as_timecode(digits)
-  require is_with_colons(colons, digits)
+  require is_eight_digits(digits.cut('@').0), is_with_colons(colons, digits)
+
+  // Only above 120 frames a second do the digits have to begin with 0, or have a day.
+  require if written_rate(digits, defaults) returns written {
+    written.rate.numerator <= 120 * written.rate.denominator or is_written_as_timecode(digits)
+  }
 
   claim if parse(digits, defaults) returns value {
     parse(colons, defaults) returns same and same == value
@@ -31,7 +35,7 @@ pub proof fn a_value_needs_no_colons(digits: Str, colons: Str, defaults: Default
     parse(colons, defaults) fails
   }
 
-  claim is_timecode(digits) and is_timecode(colons)
+  claim if written_rate(digits, defaults) returns _ { is_timecode(digits) and is_timecode(colons) }
   claim says_drop_frame(digits, defaults) == says_drop_frame(colons, defaults)
 }
 
