@@ -1,16 +1,5 @@
 # Notes
 
-## Open question
-**Should `10000000` be 10:00:00:00, or frame 10,000,000?** The ticket "Type a timecode without its
-colons" makes any eight digits a timecode. But the program prints frame numbers of eight digits, such
-as 10080000 for 3.5 minutes at 48000, and rule 7 says that they read back. The rule is kept. So a value
-of eight digits with no day is only a timecode if it begins with 0, which no printed one does.
-
-The cost is that from 10:00:00:00 on, an editor has to type the colons or a day (`10000000+0d`). One
-who forgets gets a frame number with no warning, even in a shot such as `09595900 10000100`. To make
-those timecodes too, either rule 7 has to give way, or eight-digit frame numbers have to be printed
-another way, such as `010080000`, and those that were printed before would be misread.
-
 ## Rules that must always hold
 1. Every frame of a day has exactly one label, every label names exactly one frame, and a later
    frame has a later label.
@@ -70,9 +59,8 @@ another way, such as `010080000`, and those that were printed before would be mi
   119.88, and whole ones such as 24.000. Any other has to be written as a ratio.
 - At a rate that isn't whole, a second of timecode has the next whole number of labels. So
   01:00:00:00 at 12.5 is 3,744 seconds.
-- Exactly eight digits, with no minus sign before them, are a timecode if they begin with 0, have a
-  day, or are a start. It has two digits for each field, at any rate, and counts as having only
-  colons. A message gives it as it was typed.
+- A timecode without its colons has two digits for each field, at any rate. A message gives it as it
+  was typed.
 - Eight digits before a `+` are feet, unless a day follows, as in `00000100+1d`.
 - Leading zeros don't matter, in a value or a rate, unless they bring a number to exactly eight digits
   and so make it a timecode. Any of a timecode's separators may be the semicolon.

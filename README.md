@@ -42,7 +42,7 @@ comment, so a shot's name can't begin with #: that line is passed over.
 | To write | Use |
 |-|-|
 | a timecode | `01:02:03:04`. On the next day or the one before, `00:00:01:00+1d` or `23:59:59:00-1d` |
-| a timecode without its colons | Exactly eight digits: `01020304`, or `00000100+1d@25`. From 10:00:00:00 on, a value needs a day, as in `10000000+0d` |
+| a timecode without its colons | Exactly eight digits: `01020304`, or `00000100+1d@25`. Above 120 frames a second, a value needs a day from 10:00:00:00 on, as in `10000000+0d` |
 | a drop-frame timecode | `'01:02:03;04'`, quoted for the shell, or colons with a rate that ends in `df` |
 | a frame number | `1001` or `-8`. Frame 0 is 00:00:00:00, unless `--start` or `--first-frame` is given |
 | feet and frames | `90+08` |
@@ -59,9 +59,10 @@ comment, so a shot's name can't begin with #: that line is passed over.
 | `--handles FRAMES` | Gives shots this many spare frames at each end, and not 8 |
 | `--inclusive` | Reads and prints a shot's last frame, and not the first frame after it |
 
-Eight digits count as a timecode with only colons. **But `10000000` to `99999999` are frame numbers,**
-since the program prints those and they have to read back. So from 10:00:00:00 on, type a value's
-colons or give it a day. A start is always a timecode, so `--start 10000000` is 10:00:00:00. A number
+**At up to 120 frames a second, eight digits are always a timecode,** and count as one with only
+colons. So at those rates a frame number from 10000000 to 99999999 is typed and printed with a 0
+before it, as `010000000`. At faster rates, eight digits are only a timecode if they begin with 0 or
+have a day, so `11520000@48000` is a count of samples. A start is a timecode at any rate. A number
 with more or fewer digits, or with a minus sign, is a frame number.
 
 A *bare* rate is 29.97, 59.94 or 119.88 with no `df` or `ndf`. If any value in a sum or a shot list
@@ -113,12 +114,12 @@ These hold for every rate and every frame, up to the 10^18 frames that can be co
   frames from 0.
 - A timecode, a frame number or a film length that's printed reads back on its own as the same frame,
   given the same rate and film. Reading back the name of the rate is only tested.
-- A value is a timecode if it has a colon or a semicolon. Eight digits are one too, if they begin
-  with 0 or a day follows them. Nothing else is, so a film length is never taken for one.
+- A value is a timecode if it has a colon or a semicolon. Eight digits are one too, at up to 120
+  frames a second, or if they begin with 0 or a day follows them. Nothing else is, so a film length
+  is never taken for one.
 - Such eight digits are read as the same frame and rate as with their colons, or both are refused.
-  **That leaves out a value from 10:00:00:00 on with no day,** such as `10000405`, which is a frame
-  number. In a start, any eight digits are the same label as with their colons. That each command
-  then prints the same, with the same exit code, is only tested.
+  In a start, any eight digits are the same label as with their colons. That each command then
+  prints the same, with the same exit code, is only tested.
 - A value runs at the speed after its `@`, or else at the default one. It's drop-frame just when
   that rate or a semicolon says so, or the rate is bare and it's read among drop-frame values.
 - A rate is kept in lowest terms, and two count as one speed exactly when their ratios are equal.

@@ -17,9 +17,9 @@ import ./values { Defaults, Value }
 //
 // A VALUE is a timecode (01:02:03:04, or '01:02:03;04' for drop-frame), a frame
 // number (1001) or feet and frames (90+08). Its rate follows an @, as in 1001@24.
-// Exactly eight digits are a timecode without its colons (01020304). From
-// 10:00:00:00 on, a VALUE needs its colons or a day (10000000+0d), since
-// 10000000 is a frame number.
+// At up to 120 frames a second, exactly eight digits are a timecode without its
+// colons (01020304), so frame 10,000,000 is written 010000000. At faster rates
+// they're only a timecode if they begin with 0 or have a day (10000000+0d).
 // A RATE is written as 24, 23.976, 29.97df, 29.97ndf or 24000/1001.
 data Options {
   rate: Text?,                  // the rate of values that have none of their own

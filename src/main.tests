@@ -872,10 +872,11 @@ test "each command's help lists the options for a start" with scenarios {
   })
 }
 
-test "the help shows a timecode without its colons" with scenarios {
+test "the help shows a timecode without its colons, and up to which rate" with scenarios {
   with_tool(() => {
     help = run_command("--help").stdout
     expect help.contains("01020304") and help.contains("10000000+0d")
+    expect help.contains("up to 120 frames a second") and help.contains("010000000")
   })
 }
 
@@ -1084,8 +1085,8 @@ test "a frame number that's printed with eight digits reads back" with scenarios
     expect printed_lines("convert {each("00033000", "10080000")} --rate 48000")[1] == "value {row}"
     expect printed_lines("add 0 10080000 --rate 48000")[2] == "+ {row}"
     arguments = "shots --rate 24 --first-frame 10000000 --handles 0"
-    expect printed_lines(arguments, "a {each("00000000 00000100", "10000000 10000024")}")[2]
-      == "frames 10000000 10000024 24 10000000 10000024"
+    expect printed_lines(arguments, "a {each("00000000 00000100", "010000000 010000024")}")[2]
+      == "frames 010000000 010000024 24 010000000 010000024"
   })
 }
 
@@ -1218,5 +1219,46 @@ test "from ten hours on, eight digits are refused as they are with colons" with 
   with_tool(() => {
     expect run_command("convert 10000025 --rate 25")
       == refuses(1, "10000025: at 25 a second's frames run from 0 to 24")
+  })
+}
+
+test "eight digits are only sure to be a timecode at up to 120 frames a second" with scenarios {
+  with_tool(() => {
+    operands = "23595923 010000000 -10000000 10000405@120 10000405@121 11520000@48000"
+    expect run_command("convert {operands} --rate 24") == prints("""
+             rate  timecode       frame       35mm    seconds
+      value  24    23:59:59:23  2073599  129599+15  86399.958
+
+             rate  timecode            frame       35mm     seconds
+      value  24    19:44:26:16+4d  010000000  625000+00  416666.667
+
+             rate  timecode            frame        35mm      seconds
+      value  24    04:15:33:08-5d  -10000000  -625000+00  -416666.667
+
+             rate  timecode        frame       35mm    seconds
+      value  120   10:00:04:005  4320485  270030+05  36004.042
+
+             rate  timecode         frame       35mm    seconds
+      value  121   22:57:27:118  10000405  625025+05  82647.975
+
+             rate   timecode           frame       35mm  seconds
+      value  48000  00:04:00:00000  11520000  720000+00  240.000
+      """)
+  })
+}
+
+test "a frame number of eight digits gets its 0 in a note and in a length too" with scenarios {
+  with_tool(() => {
+    expect run_command("add 9600000 1 --rate 24 --to 25") == prints("""
+               rate  timecode            frame       35mm     seconds
+               24    15:06:40:00+4d    9600000  600000+00  400000.000
+      +        24    00:00:00:01             1       0+01       0.042
+      equals   24    15:06:40:01+4d    9600001  600000+01  400000.042
+      between  25    15:06:40:01+4d  010000001  625000+01  400000.040
+      and      25    15:06:40:02+4d  010000002  625000+02  400000.080
+      At 25 it lands 1/24 of the way from frame 010000001 to 010000002.
+      """)
+    expect printed_lines("shots --rate 24", "a 0 010000000\n")[2]
+      == "frames 0 010000000 010000000 -8 010000008"
   })
 }

@@ -18,18 +18,18 @@ pub fn parse(text: Str, defaults: Defaults, start: Start) -> Value {
   // The start changes nothing but the count, so it never makes a place drop-frame.
   claim if values.parse(text, defaults) returns value
       and start.at(value.rate) returns origin
-      and -max_frame <= distance(text, value.frame, origin) <= max_frame {
-    succeeds and result.rate == value.rate and result.frame == distance(text, value.frame, origin)
+      and -max_frame <= distance(text, value, origin) <= max_frame {
+    succeeds and result.rate == value.rate and result.frame == distance(text, value, origin)
   } else {
     fails
   }
 
   Value { frame, rate } = values.parse(text, defaults)
-  Value { frame: since_start(frame, notation_of(text), start.at(rate)), rate }
+  Value { frame: since_start(frame, notation_of(text, rate), start.at(rate)), rate }
 }
 
-pub fn notation_of(text: Str) -> Notation {
-  if values.is_timecode(text) { return :timecode }
+pub fn notation_of(text: Str, rate: Rate) -> Notation {
+  if values.is_timecode(text, rate) { return :timecode }
   if text.cut('@').0.has('+') { :footage } else { :number }
 }
 
@@ -38,11 +38,11 @@ pub fn since_start(written: Frame, notation: Notation, origin: Origin) -> Frame 
   frames.checked(written - start_in(notation, origin))
 }
 
-// How many frames after the start a place is, if its text reads as `frame` when counted from zero.
+// How many frames after the start a place is, if its text reads as `value` when counted from zero.
 // It's written from the rule, and shares nothing with the code.
-pub spec fn distance(text: Str, frame: Int, origin: Origin) -> Int {
-  if values.is_written_as_timecode(text) { return frame - origin.frame }
-  if text.cut('@').0.has('+') { frame } else { frame - origin.number }
+pub spec fn distance(text: Str, value: Value, origin: Origin) -> Int {
+  if values.is_written_as_timecode(text, value.rate) { return value.frame - origin.frame }
+  if text.cut('@').0.has('+') { value.frame } else { value.frame - origin.number }
 }
 
 // A place is refused if it's too large to be read back in this notation.
@@ -56,7 +56,7 @@ pub fn text(place: Value, notation: Notation, origin: Origin, gauge: Gauge) -> T
   written = frames.checked(place.frame + start_in(notation, origin))
   match notation {
     :timecode => values.timecode_text(written, place.rate)
-    :number => "{written}"
+    :number => values.number_text(written, place.rate)
     :footage => "{footage.footage_of(written, gauge)}"
   }
 }

@@ -129,23 +129,25 @@ fn parse_range(
   claim if succeeds {
     (first, second) = (values.parse(in_text, defaults), values.parse(out_text, defaults))
     start.at(result.rate) returns origin
-      and result.start == distance(in_text, first.frame, origin)
-      and result.end == end_at(distance(out_text, second.frame, origin), out_point)
+      and result.start == distance(in_text, first, origin)
+      and result.end == end_at(distance(out_text, second, origin), out_point)
       and is_same_speed(result.rate, first.rate)
       and is_same_speed(result.rate, second.rate)
   }
 
   // It's numbered as its timecodes are.
-  claim if succeeds and values.is_timecode(in_text) {
+  claim if succeeds and values.is_timecode(in_text, result.rate) {
     result.rate == values.parse(in_text, defaults).rate
   }
 
-  claim if succeeds and values.is_timecode(out_text) {
+  claim if succeeds and values.is_timecode(out_text, result.rate) {
     result.rate == values.parse(out_text, defaults).rate
   }
 
   // With no timecode, it's numbered as its in point is.
-  claim if succeeds and not values.is_timecode(in_text) and not values.is_timecode(out_text) {
+  claim if succeeds
+      and not values.is_timecode(in_text, result.rate)
+      and not values.is_timecode(out_text, result.rate) {
     result.rate == values.parse(in_text, defaults).rate
   }
 
@@ -155,8 +157,8 @@ fn parse_range(
       and values.parse(out_text, defaults) returns second
       and first.rate == second.rate
       and start.at(first.rate) returns origin {
-    begin = distance(in_text, first.frame, origin)
-    end = end_at(distance(out_text, second.frame, origin), out_point)
+    begin = distance(in_text, first, origin)
+    end = end_at(distance(out_text, second, origin), out_point)
     if -max_frame <= begin and 1 <= end - begin <= max_frame and end <= max_frame { succeeds }
   }
 
@@ -164,8 +166,8 @@ fn parse_range(
   second = parse_point(out_text, defaults)
   rate = shared_rate(first, second)
   origin = start.at(rate)
-  in_frame = places.since_start(first.value.frame, places.notation_of(in_text), origin)
-  out_frame = places.since_start(second.value.frame, places.notation_of(out_text), origin)
+  in_frame = places.since_start(first.value.frame, places.notation_of(in_text, rate), origin)
+  out_frame = places.since_start(second.value.frame, places.notation_of(out_text, rate), origin)
   range_of(in_frame, out_frame, rate, out_point)
 }
 
@@ -181,7 +183,7 @@ data Point { value: Value, is_timecode: Bool }
 
 fn parse_point(text: Str, defaults: Defaults) -> Point {
   value = values.parse(text, defaults) catch e { fail ShotError.bad_value("{text}: {e}") }
-  Point { value, is_timecode: values.is_timecode(text) }
+  Point { value, is_timecode: values.is_timecode(text, value.rate) }
 }
 
 // A shot is numbered as its timecodes are, so if it has two, they have to agree.

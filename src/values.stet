@@ -63,7 +63,7 @@ pub fn parse(text: Str, defaults: Defaults) -> Value {
   }
 
   // However a timecode is spelled, its label is one that its rate has, and it names that frame.
-  claim if succeeds and is_timecode(text) {
+  claim if succeeds and is_timecode(text, result.rate) {
     body = with_separators(text.cut('@').0)
     day_at = body.find_in(signs) else body.size
     timecode = Timecode { day: parse_day(body[day_at..]), label: parse_label(body[..day_at]) }
@@ -72,7 +72,7 @@ pub fn parse(text: Str, defaults: Defaults) -> Value {
   }
 
   (body, written) = (text.cut('@').0, written_rate(text, defaults))
-  if is_timecode(text) {
+  if is_timecode(text, written.rate) {
     rate = timecode_rate(body, written)
     frame = parse_timecode(with_separators(body), rate)
 
@@ -119,16 +119,17 @@ pub spec fn says_non_drop(text: Str, defaults: Defaults) -> Bool {
 
 const separators = ascii_set(":;")
 
-// Whether a value, which may have its rate, is written as a timecode.
-pub fn is_timecode(text: Str) -> Bool {
-  claim result == is_written_as_timecode(text)
+// Whether a value that runs at this rate is written as a timecode. Any @ in its text is ignored.
+pub fn is_timecode(text: Str, rate: Rate) -> Bool {
+  claim result == is_written_as_timecode(text, rate)
 
   body = text.cut('@').0
   if body.find_in(separators) is not none { return true }
-
-  // The frame numbers from 10000000 to 99999999 are printed just like that, and have to read back.
-  is_keypad_form(body) and (body.starts_with("0") or body.ends_with("d"))
+  is_keypad_form(body) and (is_keypad_rate(rate) or body.starts_with("0") or body.ends_with("d"))
 }
+
+// Whether any eight digits are a timecode. At a faster rate, 11520000 is a count of sound samples.
+fn is_keypad_rate(rate: Rate) -> Bool { rate.numerator <= 120 * rate.denominator }
 
 // Eight digits and then at most a day, as in 01000405 or 00000100+1d. Feet never end with a d.
 fn is_keypad_form(text: Str) -> Bool {
@@ -152,6 +153,12 @@ fn timecode_rate(text: Str, written: WrittenRate) -> Rate {
   if not text.has(';') or written.rate.is_drop_frame { return written.rate }
   if written.states_numbering { fail ValueError.not_drop_frame }
   written.rate.with_drop_frame()
+}
+
+// A frame number that would be read as a timecode gets a ninth digit, as in 010000000.
+pub fn number_text(frame: Frame, rate: Rate) -> Text {
+  has_eight_digits = 10_000_000 <= frame <= 99_999_999
+  if has_eight_digits and is_keypad_rate(rate) { frame.zero_pad(9) } else { "{frame}" }
 }
 
 // The frame's label, and after it the day unless that's the first, as in 00:00:01:00+1d.

@@ -33,7 +33,8 @@ test "eight digits are a timecode, with or without a day" {
   expect read("01020304@29.97df") == "111582 at 29.97df"
   expect read("00000100+1d@25") == "2160025 at 25"
   expect read("23595923-1d@24") == "-1 at 24"
-  expect read("10000000+0d@25") == "900000 at 25"
+  expect read(each("10000000@25", "10000000+0d@25")) == "900000 at 25"
+  expect read("10000000+0d@48000") == "1728000000 at 48000"
 }
 
 test "other numbers, feet and rates aren't timecodes" {
@@ -44,14 +45,28 @@ test "other numbers, feet and rates aren't timecodes" {
   expect read("00000100+08@29.97df") == "1608 at 29.97df"
 }
 
-test "eight digits that could have been printed are still a frame number" {
+test "at up to 120 frames a second, a frame number of eight digits has a 0 before it" {
   number = each(10_000_000, 10_080_000, 23_595_923, 24_000_000, 99_999_999)
-  expect read("{number}@24") == "{number} at 24"
+  rate = each("2/3", "24", "119.88df", "120")
+  expect number_text(number, rates.parse(rate).rate) == "0{number}"
+  expect read("0{number}@{rate}") == "{number} at {rate}"
+}
+
+test "above 120 frames a second, eight digits that don't begin with 0 are a frame number" {
+  number = each(10_000_000, 10_080_000, 23_595_923, 24_000_000, 99_999_999)
+  rate = each("120001/1000", "121", "48000")
+  expect number_text(number, rates.parse(rate).rate) == "{number}"
+  expect read("{number}@{rate}") == "{number} at {rate}"
+}
+
+test "no other frame number is printed with a 0 before it" {
+  number = each(0, 9_999_999, 100_000_000, -1_000_000, -10_000_000, -99_999_999)
+  expect number_text(number, Rate(24)) == "{number}"
 }
 
 test "eight digits are refused as they would be with colons" {
   expect read("01000405") fails ValueError.no_rate
-  expect read("24000000+0d@24") fails ValueError.bad_hours
+  expect read(each("24000000@24", "24000000+0d@24", "99999999@120")) fails ValueError.bad_hours
   expect read("00600000@24") fails ValueError.bad_minutes
   expect read("00006000@24") fails ValueError.bad_seconds
   expect read("00000024@24") fails LabelError.past_last_frame(_)
@@ -134,7 +149,11 @@ test "what's in none of the notations is refused" {
 }
 
 fn expect_to_read_back(frame: Frame, rate: Rate, gauge: Gauge) {
-  for text in [timecode_text(frame, rate), "{frame}", "{footage.footage_of(frame, gauge)}"] {
+  for text in [
+    timecode_text(frame, rate),
+    number_text(frame, rate),
+    "{footage.footage_of(frame, gauge)}",
+  ] {
     expect parse("{text}@{rate}", Defaults { gauge }) == Value { frame, rate }
   }
 }

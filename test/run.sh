@@ -34,9 +34,9 @@ expect_same "$(last_row frames)" " frames 2160951 2160976 25 2160951 2160976"
 run 1 "$PROGRAM" shots day.txt --rate 24 --start 01:01:00:00 --to 29.97df
 expect_same "$(grep -c 'the start 01:01:00:00 .* at 29.97df' err; cat out)" 86400
 
-# The same day in timecodes without colons, which need a day from 10:00:00:00 on.
+# The same day in timecodes without colons, where only the last out point needs a day.
 awk 'function typed(s) {
-  day = s < 36000 ? "" : "+" int(s / 86400) "d"
+  day = s < 86400 ? "" : "+1d"
   return sprintf("%02d%02d%02d00%s", s / 3600 % 24, s / 60 % 60, s % 60, day)
 }
 BEGIN { for (i = 0; i < 86400; i++) print "sh" i, typed(i), typed(i + 1) }' > keypad.txt

@@ -2,9 +2,12 @@
 part of values
 
 // These three are written from the rule, and share nothing with the code.
-pub spec fn is_written_as_timecode(text: Str) -> Bool {
+pub spec fn is_written_as_timecode(text: Str, rate: Rate) -> Bool {
   body = text.cut('@').0
-  body.has(':') or body.has(';') or (is_eight_digits(body) and (body[0] == '0' or body.size > 8))
+  is_above_120 = rate.numerator > 120 * rate.denominator
+  body.has(':')
+    or body.has(';')
+    or (is_eight_digits(body) and if is_above_120 { body[0] == '0' or body.size > 8 })
 }
 
 // Whatever follows the digits has to be shaped like a day.
@@ -26,7 +29,7 @@ pub proof fn a_value_needs_no_colons(digits: Str, colons: Str, defaults: Default
 
   // Only above 120 frames a second do the digits have to begin with 0, or have a day.
   require if written_rate(digits, defaults) returns written {
-    written.rate.numerator <= 120 * written.rate.denominator or is_written_as_timecode(digits)
+    is_written_as_timecode(digits, written.rate)
   }
 
   claim if parse(digits, defaults) returns value {
@@ -35,7 +38,10 @@ pub proof fn a_value_needs_no_colons(digits: Str, colons: Str, defaults: Default
     parse(colons, defaults) fails
   }
 
-  claim if written_rate(digits, defaults) returns _ { is_timecode(digits) and is_timecode(colons) }
+  claim if written_rate(digits, defaults) returns written {
+    is_timecode(digits, written.rate) and is_timecode(colons, written.rate)
+  }
+
   claim says_drop_frame(digits, defaults) == says_drop_frame(colons, defaults)
 }
 
@@ -53,6 +59,6 @@ pub proof fn a_label_needs_no_colons(digits: Str, colons: Str) {
 // However many digits a film length has, it's never taken for a timecode.
 pub proof fn feet_are_still_feet(text: Str, defaults: Defaults) {
   claim if parse_footage(text.cut('@').0) returns length and parse(text, defaults) returns value {
-    not is_timecode(text) and value.frame == footage.frame_of(length, defaults.gauge)
+    not is_timecode(text, value.rate) and value.frame == footage.frame_of(length, defaults.gauge)
   }
 }

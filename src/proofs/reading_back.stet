@@ -2,9 +2,15 @@
 part of values
 
 pub proof fn a_frame_number_reads_back(frame: Frame, written: WrittenRate, gauge: Gauge) {
-  claim parse("{frame}", Defaults { rate: written, gauge }) == Value { frame, rate: written.rate }
+  claim parse(number_text(frame, written.rate), Defaults { rate: written, gauge })
+    == Value { frame, rate: written.rate }
+  claim not is_timecode(number_text(frame, written.rate), written.rate)
 
   number_reads_back(frame.abs(), 0)
+  number_reads_back(frame.abs(), 9)
+  prove (decimal(frame.abs()).size == 8) == (10_000_000 <= frame.abs() <= 99_999_999) by {
+    unfold decimal(frame.abs()) 9
+  }
 }
 
 pub proof fn footage_reads_back(frame: Frame, written: WrittenRate, gauge: Gauge) {
@@ -19,7 +25,7 @@ pub proof fn footage_reads_back(frame: Frame, written: WrittenRate, gauge: Gauge
 pub proof fn a_timecode_reads_back(frame: Frame, written: WrittenRate, gauge: Gauge) {
   claim parse(timecode_text(frame, written.rate), Defaults { rate: written, gauge })
     == Value { frame, rate: written.rate }
-  claim is_timecode(timecode_text(frame, written.rate))
+  claim is_timecode(timecode_text(frame, written.rate), written.rate)
 
   rate = written.rate
   Timecode { day, label } = timecodes.timecode_of(frame, rate)
@@ -28,7 +34,7 @@ pub proof fn a_timecode_reads_back(frame: Frame, written: WrittenRate, gauge: Ga
   (front, back) = (label_text(label, rate), day_text(day))
   text = timecode_text(frame, rate)
   prove text == front + back
-  prove is_timecode(text)
+  prove is_timecode(text, rate)
   prove text.has(';') == rate.is_drop_frame
   prove (text.find_in(signs) else text.size) == front.size
 }

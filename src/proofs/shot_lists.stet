@@ -21,14 +21,14 @@ pub proof fn nothing_slips_into_non_drop(
       and not second.range.rate.is_drop_frame {
     list[other].utf8() is some(text)
       and text.words().list() is [_, in_text, out_text, ..]
-      and is_written_non_drop(in_text, out_text, given)
+      and is_written_non_drop(in_text, out_text, second.range.rate, given)
   }
 }
 
 // Each of its timecodes has ndf, and so does its in point if it has none.
-spec fn is_written_non_drop(in_text: Str, out_text: Str, given: Defaults) -> Bool {
-  (if values.is_timecode(out_text) { values.says_non_drop(out_text, given) })
-    and if values.is_timecode(in_text) or not values.is_timecode(out_text) {
+spec fn is_written_non_drop(in_text: Str, out_text: Str, rate: Rate, given: Defaults) -> Bool {
+  (if values.is_timecode(out_text, rate) { values.says_non_drop(out_text, given) })
+    and if values.is_timecode(in_text, rate) or not values.is_timecode(out_text, rate) {
       values.says_non_drop(in_text, given)
     }
 }
@@ -74,10 +74,10 @@ pub proof fn a_shot_moves_with_its_start(
 
 // A timecode is moved by writing another. A frame number or feet already move with the start.
 fn is_moved(text: Str, moved: Str, from: Origin, to: Origin, defaults: Defaults) -> Bool {
-  if places.notation_of(text) is not :timecode { return moved == text }
   before = values.parse(text, defaults) catch _ { return false }
+  if places.notation_of(text, before.rate) is not :timecode { return moved == text }
   after = values.parse(moved, defaults) catch _ { return false }
-  places.notation_of(moved) is :timecode
+  places.notation_of(moved, after.rate) is :timecode
     and after.rate == before.rate
     and after.frame - before.frame == to.frame - from.frame
 }
@@ -94,7 +94,7 @@ proof fn a_point_moves_with_its_start(
       and values.parse(text, defaults) returns before {
     values.parse(moved, defaults) returns after
       and after.rate == before.rate
-      and values.is_timecode(moved) == values.is_timecode(text)
-      and distance(moved, after.frame, to) == distance(text, before.frame, from)
+      and values.is_timecode(moved, after.rate) == values.is_timecode(text, before.rate)
+      and distance(moved, after, to) == distance(text, before, from)
   }
 }

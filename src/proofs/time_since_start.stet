@@ -12,7 +12,7 @@ pub proof fn a_change_of_rate_keeps_the_time_since_the_start(
   claim if parse(given, defaults, start) returns place
       and Instant.of(place.frame, place.rate).land(to) returns landing {
     value = values.parse(given, defaults)
-    is_where_it_lands(landing, distance(given, value.frame, start.at(value.rate)), value.rate, to)
+    is_where_it_lands(landing, distance(given, value, start.at(value.rate)), value.rate, to)
   }
 
   if parse(given, defaults, start) returns place { landing_is_exact(place, to) }
