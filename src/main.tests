@@ -1262,3 +1262,37 @@ test "a frame number of eight digits gets its 0 in a note and in a length too" w
       == "frames 0 010000000 010000000 -8 010000008"
   })
 }
+
+test "a start's frames carry over to --to as the same part of a second" with scenarios {
+  with_tool(() => {
+    arguments = "convert 00:59:59:00@24 00:59:59:00@48 --start 00:59:58:12 --to 48000"
+    expect run_command(arguments) == prints("""
+              rate   timecode        frame     35mm  seconds
+      value   24     00:59:59:00        12     0+12    0.500
+      equals  48000  00:59:59:00000  24000  1500+00    0.500
+
+              rate   timecode        frame     35mm  seconds
+      value   48     00:59:59:00        36     2+04    0.750
+      equals  48000  00:59:59:00000  36000  2250+00    0.750
+      """)
+  })
+}
+
+const between_frames_at_25 =
+  "the start 00:59:58:12 can't be used at 25: it falls between two frames there, so give --to-start"
+
+test "a start that would fall between two frames at --to needs --to-start" with scenarios {
+  with_tool(() => {
+    reel = "--rate 24 --start 00:59:58:12 --to 25"
+    expect run_command("convert 00:59:59:00 {reel}")
+      == refuses(1, "00:59:59:00: {between_frames_at_25}")
+    expect run_command("add 0 1@50 {reel}") == refuses(1, "the total: {between_frames_at_25}")
+    expect run_command("shots {reel}", input: "a 0 9\nb 0@50 9@50\nc 0 9\n") == refuses(1, """
+      line 1: {between_frames_at_25}
+      timecode: line 3: {between_frames_at_25}
+      timecode: 2 bad lines, so no shots were printed
+      """)
+    expect printed_lines("convert 0 {reel} --to-start 00:59:58:12")[2]
+      == "equals 25 00:59:58:12 0 0+00 0.000"
+  })
+}
