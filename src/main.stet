@@ -84,8 +84,8 @@ fn read_target(options: Options, start: Start) -> Target? {
 
   number = options.to_first_frame else start.number
   match options.to_start {
-    some(text) => Target { rate, start: read_start("--to-start", text, number) }
-    none => Target { rate, start: start.carried_over(number) }
+    some(text) => Target { rate, start: :given(read_start("--to-start", text, number)) }
+    none => Target { rate, start: :carried_over(Start { ..start, number }) }
   }
 }
 

@@ -241,10 +241,6 @@ fn options(default_speed: Speed, to: Speed?, film: Film, reel: Reel) -> Text {
   "--rate {default_speed.written} --film {film.written} {target} {reel.options(to is not none)}"
 }
 
-fn listed(to: Speed?) -> List<Speed> {
-  if to is some(speed) { [speed] } else { [] }
-}
-
 test "convert prints what the model does" (
   value: DrawnValue,
   default_speed: Speed,
@@ -252,12 +248,13 @@ test "convert prints what the model does" (
   film: Film,
   drawn_reel: Reel,
 ) with scenarios {
-  reel = drawn_reel.usable_at([value.speed], listed(to))
+  reel = drawn_reel.usable_at([value.speed], _ => to)
   start = reel.start_at(value.speed)
   var sheet = Sheet(film)
   sheet.show_frame("value", value.frame, value.speed, start)
   if to is some(speed) {
-    sheet.show_time(start.ticks_to(value.frame, value.speed), speed, reel.to_start_at(speed))
+    to_start = reel.to_start_at(value.speed, speed)
+    sheet.show_time(start.ticks_to(value.frame, value.speed), speed, to_start)
   }
 
   with_tool(() => {
@@ -277,7 +274,7 @@ test "add and subtract print what the model does" (
   drawn_reel: Reel,
 ) with scenarios {
   (command, symbol, sign) = each(("add", "+", 1), ("subtract", "-", -1))
-  reel = drawn_reel.usable_at([first.speed], listed(to))
+  reel = drawn_reel.usable_at([first.speed], _ => to)
   start = reel.start_at(first.speed)
   var sheet = Sheet(film), ticks = start.ticks_to(first.frame, first.speed)
   var operands = first.argument(default_speed, film, start)
@@ -289,7 +286,9 @@ test "add and subtract print what the model does" (
   }
 
   sheet.show_time(ticks, first.speed, start)
-  if to is some(speed) { sheet.show_time(ticks, speed, reel.to_start_at(speed)) }
+  if to is some(speed) {
+    sheet.show_time(ticks, speed, reel.to_start_at(first.speed, speed))
+  }
 
   with_tool(() => {
     arguments = "{command} {operands} {options(default_speed, to, film, reel)}"
@@ -310,7 +309,7 @@ test "shots prints what the model does" (
   drawn_reel: Reel,
 ) with scenarios {
   list = [first] + more
-  reel = drawn_reel.usable_at(list.map(drawn => drawn.start.speed), listed(to))
+  reel = drawn_reel.usable_at(list.map(drawn => drawn.start.speed), _ => to)
   var input = "", expected = List<Text>()
   for number, drawn in list {
     DrawnValue { frame, speed, notation } = drawn.start
@@ -522,14 +521,14 @@ test "convert at rates as they're typed prints what the model does" (
 ) with scenarios {
   terms = [first] + more
   speeds = terms.map(value => value.typing.speed([value.typing]))
-  reel = drawn_reel.usable_at(speeds, speeds.map(speed => to.target_for(speed)))
+  reel = drawn_reel.usable_at(speeds, speed => to.target_for(speed))
   var expected = List<Text>()
   for index, value in terms {
     speed = speeds[index]
     (start, to_speed) = (reel.start_at(speed), to.target_for(speed))
     var sheet = Sheet(:wide)
     sheet.show_frame("value", value.frame, speed, start)
-    sheet.show_time(start.ticks_to(value.frame, speed), to_speed, reel.to_start_at(to_speed))
+    sheet.show_time(start.ticks_to(value.frame, speed), to_speed, reel.to_start_at(speed, to_speed))
     if index > 0 { expected.push("") }
     expected.append(sheet.lines())
   }
@@ -552,7 +551,7 @@ test "a sum at rates as they're typed prints what the model does" (
   group = terms.map(term => term.typing)
   total_speed = first.typing.speed(group)
   to_speed = to?.target_for(total_speed)
-  reel = drawn_reel.usable_at([total_speed], listed(to_speed))
+  reel = drawn_reel.usable_at([total_speed], _ => to_speed)
   start = reel.start_at(total_speed)
   var sheet = Sheet(:wide), ticks = start.ticks_to(first.frame, total_speed)
   sheet.show_frame("", first.frame, total_speed, start)
@@ -565,7 +564,9 @@ test "a sum at rates as they're typed prints what the model does" (
   }
 
   sheet.show_time(ticks, total_speed, start)
-  if to_speed is some(speed) { sheet.show_time(ticks, speed, reel.to_start_at(speed)) }
+  if to_speed is some(speed) {
+    sheet.show_time(ticks, speed, reel.to_start_at(total_speed, speed))
+  }
 
   with_tool(() => {
     arguments = "{typed_command(command, terms, [start])} {to_option(to)}"
@@ -584,7 +585,7 @@ test "a list at rates as they're typed prints what the model does" (
   list = drawn.filter(shot => not shot.typing.is_refused(all_ends))
   group = list.flat_map(shot => shot.typing.ends())
   speeds = list.map(shot => shot.typing.speed(group))
-  reel = drawn_reel.usable_at(speeds, speeds.filter_map(speed => to?.target_for(speed)))
+  reel = drawn_reel.usable_at(speeds, speed => to?.target_for(speed))
   var input = "", expected = List<Text>()
   for number, typed in list {
     (first, last, speed) = (Int(typed.first), typed.last(), speeds[number])
@@ -985,7 +986,7 @@ test "a start is refused just where the model can't use it, with its label and t
   with_tool(() => {
     command = each("convert 0", "add 0 1@25", "subtract 0 1@25", "shots")
     ran = run_command("{command} {options(speed, to, :wide, reel)}", input: "a 0 1\n")
-    if is_start_bad or reel.find_to_start(to) is none {
+    if is_start_bad or reel.find_to_start(speed, to) is none {
       expect ran.exit_code == 1 and ran.stdout == ""
       expect label is some(bad)
         and ran.stderr.contains("the start {bad.text()} can't be used at {at.written}: ")
@@ -1294,5 +1295,27 @@ test "a start that would fall between two frames at --to needs --to-start" with 
       """)
     expect printed_lines("convert 0 {reel} --to-start 00:59:58:12")[2]
       == "equals 25 00:59:58:12 0 0+00 0.000"
+  })
+}
+
+type WholeRate = Int where 1 <= it <= 60
+
+// At whole rates, timecode keeps the clock's time, so the start can't matter to it.
+test "between whole rates, a start that's carried over never moves a timecode" (
+  from: WholeRate,
+  to: WholeRate,
+  start_frame: u8,
+  frame: u8,
+) with scenarios {
+  arguments = "convert 01:00:00:{frame % from} --rate {from} --to {to}"
+  with_start = "{arguments} --start 00:59:58:{start_frame % from}"
+  with_tool(() => {
+    if start_frame % from * to % from == 0 {
+      labels = [arguments, with_start].map(run => "{printed_lines(run)[2].words().list()[2]}")
+      expect labels[0] == labels[1]
+    } else {
+      ran = run_command(with_start)
+      expect ran.exit_code == 1 and ran.stdout == "" and ran.stderr.contains("give --to-start")
+    }
   })
 }

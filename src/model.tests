@@ -108,10 +108,24 @@ fn on_keypad(with_colons: Str) -> Text {
   eight_digits(fields) + with_colons[day_at..]
 }
 
-// Counts the frames of each minute before it. It returns none if the speed can't use the label.
+// It returns none if the speed can't use the label.
 fn Label.frame_at(self, speed: Speed) -> Int? {
   if @frame >= speed.labels or (@is_drop and speed.skipped == 0) { return none }
-  in_minute = @second * speed.labels + @frame - left_out(@minute, speed)
+  @in_its_second(@frame, speed)
+}
+
+// Looks through its second at `to` for a label that's as far through as this one is at `from`.
+fn Label.carried_over(self, from: Speed, to: Speed) -> Int? {
+  for field in 0..to.labels {
+    if field * from.labels == @frame * to.labels { return @in_its_second(field, to) }
+  }
+
+  none
+}
+
+// The frame of its second that has this last field. It counts the frames of each minute before it.
+fn Label.in_its_second(self, field: Int, speed: Speed) -> Int? {
+  in_minute = @second * speed.labels + field - left_out(@minute, speed)
   if in_minute < 0 { return none }
 
   var frame = Int(@day) * frames_in_day(speed) + in_minute
@@ -149,19 +163,31 @@ fn start_of(label: Label?, number: u32?, speed: Speed) -> Zero? {
 
 pub fn Reel.find_start(self, speed: Speed) -> Zero? { start_of(@start, @first_frame, speed) }
 
-pub fn Reel.find_to_start(self, speed: Speed) -> Zero? {
-  carried = @start.map(label => Label { ..label, is_drop: false })
-  start_of(@to_start else carried, @to_first_frame else @first_frame, speed)
+pub fn Reel.find_to_start(self, from: Speed, to: Speed) -> Zero? {
+  number = @to_first_frame else @first_frame
+  if @to_start is none and @start is some(label) {
+    return Zero { frame: try label.carried_over(from, to), number: number else 0 }
+  }
+
+  start_of(@to_start, number, to)
 }
 
 pub fn Reel.start_at(self, speed: Speed) -> Zero { @find_start(speed) else panic("unusable") }
 
-pub fn Reel.to_start_at(self, speed: Speed) -> Zero { @find_to_start(speed) else panic("unusable") }
+pub fn Reel.to_start_at(self, from: Speed, to: Speed) -> Zero {
+  @find_to_start(from, to) else panic("unusable")
+}
 
-// This reel, with its labels mended if a place at one of these speeds couldn't use them.
-pub fn Reel.usable_at(self, speeds: [Speed], to_speeds: [Speed]) -> Reel {
+// This reel, with its labels mended if a place at one of these speeds couldn't use them, there or
+// at the speed that it's converted to.
+pub fn Reel.usable_at(self, speeds: [Speed], target: fn(Speed) -> Speed?) -> Reel {
   is_usable = speeds.all(speed => @find_start(speed) is not none)
-    and to_speeds.all(speed => @find_to_start(speed) is not none)
+    and speeds.all(speed => if target(speed) is some(to) {
+      @find_to_start(speed, to) is not none
+    } else {
+      true
+    })
+
   if is_usable { return self }
 
   Reel {
@@ -261,7 +287,7 @@ fn Shot.rows(self, name: Str, speed: Speed, start: Zero) -> List<Text> {
 pub fn Shot.lines(self, name: Str, to: Speed?) -> List<Text> {
   var lines = @rows(name, @speed, @reel.start_at(@speed))
   speed = to else return lines
-  start = @reel.to_start_at(speed)
+  start = @reel.to_start_at(@speed, speed)
   lines.append(@rows(name, speed, start))
   (first, last) = @overlapping(0, speed, start)
   before = @ticks_to(@first) - start.ticks_to(first, speed)

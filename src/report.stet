@@ -7,12 +7,12 @@ import ./places { Notation }
 import ./ranges { Conversion }
 import ./rates { Rate, WrittenRate }
 import ./shots { OutPoint, Shot }
-import ./starts { Origin, Start }
+import ./starts { Origin, Start, ToStart }
 import ./sums { Operation }
 import ./values { Value }
 
 // The rate to convert to, and the start there, which is the same moment as the other start.
-pub data Target { rate: WrittenRate, start: Start }
+pub data Target { rate: WrittenRate, start: ToStart }
 
 // Shows one place in each notation, and where it lands at the target rate if there is one.
 pub fn conversion(place: Value, start: Start, target: Target?, gauge: Gauge) -> Text {
@@ -20,7 +20,8 @@ pub fn conversion(place: Value, start: Start, target: Target?, gauge: Gauge) -> 
   sheet.add_value("value", place, start.at(place.rate))
   if target is some(to) {
     rate = to.rate.resolve(place.rate.is_drop_frame)
-    sheet.add_landing("equals", Instant.of(place.frame, place.rate), rate, to.start.at(rate))
+    instant = Instant.of(place.frame, place.rate)
+    sheet.add_landing("equals", instant, rate, to.start.at(place.rate, rate))
   }
 
   sheet.text()
@@ -46,7 +47,7 @@ pub fn sum(
   sheet.add_landing("equals", total, first.rate, origin)
   if target is some(to) {
     rate = to.rate.resolve(first.rate.is_drop_frame)
-    sheet.add_landing("equals", total, rate, to.start.at(rate))
+    sheet.add_landing("equals", total, rate, to.start.at(first.rate, rate))
   }
 
   sheet.text()
@@ -105,7 +106,7 @@ pub fn shot_table(shot: Shot, layout: ShotLayout) -> Text {
   if layout.target is some(to) {
     rate = to.rate.resolve(shot.range.rate.is_drop_frame)
     (converted, conversion) = columns.at_rate(shot.range, layout.handles, layout.out_point, rate)
-    rows.append(range_rows(shot.name, converted, to.start.at(rate), layout))
+    rows.append(range_rows(shot.name, converted, to.start.at(own.rate, rate), layout))
     note = rounding_note(conversion)
   }
 

@@ -1,7 +1,10 @@
 // The first frame of a reel, which places are counted from.
 must only panic explicitly
 
+part proofs/carrying_over
+
 import ./frames { Frame, TooManyFrames, max_frame }
+import ./labels
 import ./rates { Rate }
 import ./timecodes { Timecode }
 import ./values { ValueError }
@@ -15,6 +18,9 @@ pub data Start {
   needs_drop_frame: Bool,
   number: FirstFrame,
 }
+
+// The start at the --to rate. Unless --to-start gives it, it's carried over from the other start.
+pub type ToStart = given(Start) | carried_over(Start)
 
 // A start at one rate: how many frames it is after 00:00:00:00, and the number that it goes by.
 // `Origin {}` is zero, which lengths count from.
@@ -46,11 +52,6 @@ pub fn parse(text: Str, number: FirstFrame) -> Start {
   Start { written: text, timecode, needs_drop_frame: text.has(';'), number }
 }
 
-// The --to start when none is given. It has the same label, whatever its separators.
-pub fn Start.carried_over(self, number: FirstFrame) -> Start {
-  Start { ..self, needs_drop_frame: false, number }
-}
-
 pub fn Start.at(self, rate: Rate) -> Origin {
   // It's the frame that its label names at this rate, and is refused just when there's none, or its
   // semicolon meets non-drop.
@@ -69,4 +70,12 @@ pub fn Start.at(self, rate: Rate) -> Origin {
 fn Start.frame_at(self, rate: Rate) -> Frame {
   if @needs_drop_frame and not rate.is_drop_frame { fail ValueError.not_drop_frame }
   timecodes.frame_of(@timecode else fail TooManyFrames {}, rate)
+}
+
+// `from` is the rate of what's being converted, which the other start was read at.
+pub fn ToStart.at(self, _from: Rate, to: Rate) -> Origin {
+  match self {
+    :given(start) => start.at(to)
+    :carried_over(start) => Start { ..start, needs_drop_frame: false }.at(to)
+  }
 }
