@@ -22,6 +22,8 @@
 13. A timecode that's read without colons gives the same answer as it does with them.
 14. Reading timecodes without colons never changes the meaning of a value that's written with a colon
    or a semicolon, or in feet and frames.
+15. A start that's carried over to `--to` is the same part of the way through its second at both
+   rates.
 
 ## Other rules
 - A shot's out point isn't part of the shot, as in an edit decision list, unless `--inclusive` is
@@ -34,8 +36,11 @@
   zero, whatever the start.
 - A change of rate keeps the time since the start, and not the frames. So with no `--start`,
   01:00:00:00 at 23.976 is 3.6 seconds past 01:00:00:00 at 24.
-- A start is read at the rate and numbering of each value of `convert`, a sum's first value, each
-  shot, or the `--to` rate. Both ends of a shot count from the one start, numbered as the shot is.
+- A start is read at the rate and numbering of each value of `convert`, a sum's first value or each
+  shot, and is carried over to `--to` from there. `--to-start` is read at the `--to` rate. Both ends
+  of a shot count from the one start, numbered as the shot is.
+- Whether drop-frame skips a start that's carried over goes by its new frames, though the message
+  gives it as it was written. So 01:01:00:02 at 60 is refused at 29.97df, where it's 01:01:00;01.
 - A start never makes anything drop-frame, and is never refused for having only colons. One with a
   semicolon is refused where the numbering is non-drop, unless it's only carried over to `--to`.
 - A start that isn't a timecode, has an `@`, or has hours, minutes or seconds out of range is a bad

@@ -54,7 +54,7 @@ comment, so a shot's name can't begin with #: that line is passed over.
 | `--to RATE` | Also shows the same time at this rate. A shot's range is rounded outward |
 | `--start TIMECODE` | Gives the label of the reel's first frame, which is otherwise 00:00:00:00 |
 | `--first-frame N` | Gives that frame's number, from 0 to 10^18, which is otherwise 0 |
-| `--to-start TIMECODE`, `--to-first-frame N` | Say the same for the `--to` rate. They're otherwise the same label and number |
+| `--to-start TIMECODE`, `--to-first-frame N` | Say the same for the `--to` rate. They're otherwise the same number, and the same label with its frames converted |
 | `--film 16mm` | Counts 40 frames to the foot, and not 35 mm's 16 |
 | `--handles FRAMES` | Gives shots this many spare frames at each end, and not 8 |
 | `--inclusive` | Reads and prints a shot's last frame, and not the first frame after it |
@@ -99,6 +99,11 @@ semicolon can only be used where the numbering is drop-frame, but if `--to-start
 label carries over whatever its separators. A start that a rate can't use exits with 1, and in a list
 each such shot is a bad line.
 
+If `--to-start` is left out, the start's frames carry over as the same part of a second, going by the
+labels in a second at each rate. So frame 12 at 24 is 24 at 48, 15 at 29.97 and 12 at 23.976. At 25
+it would be 12.5, so that start is refused, and you have to give `--to-start`. In a list, this goes
+by each shot's own rate.
+
 ## What's proved
 These hold for every rate and every frame, up to the 10^18 frames that can be counted.
 
@@ -129,8 +134,10 @@ These hold for every rate and every frame, up to the 10^18 frames that can be co
 These are proved of the steps that read a place, land it at a rate and print it. That each command
 gives them the right start, and counts its lengths from zero, is only tested.
 - At each rate, a start is the frame that its label names there. It's refused just when there's no
-  such frame, or it has a semicolon and the numbering is non-drop. Reading its label from its text,
-  and carrying it over to `--to`, are only tested.
+  such frame, or it has a semicolon and the numbering is non-drop. Reading its label from its text
+  is only tested.
+- A start that's carried over to `--to` is in the same second of the same day, and the same part of
+  the way through that second's labels. It's only refused if there's no such frame at `--to`.
 - The start's label, the first frame's number and 0+00 all name the same frame, and every place is
   measured from it. A start never changes a place's rate or numbering.
 - A place that's printed, in any notation, reads back as the same frame, given the same rate, film,

@@ -4,7 +4,7 @@ must only panic explicitly
 part proofs/carrying_over
 
 import ./frames { Frame, TooManyFrames, max_frame }
-import ./labels
+import ./labels { Label }
 import ./rates { Rate }
 import ./timecodes { Timecode }
 import ./values { ValueError }
@@ -73,9 +73,21 @@ fn Start.frame_at(self, rate: Rate) -> Frame {
 }
 
 // `from` is the rate of what's being converted, which the other start was read at.
-pub fn ToStart.at(self, _from: Rate, to: Rate) -> Origin {
+pub fn ToStart.at(self, from: Rate, to: Rate) -> Origin {
   match self {
     :given(start) => start.at(to)
-    :carried_over(start) => Start { ..start, needs_drop_frame: false }.at(to)
+    :carried_over(start) => start.carried_over(from, to).at(to)
   }
+}
+
+// The start with its frames as the same part of a second at `to`, whatever its separators.
+fn Start.carried_over(self, from: Rate, to: Rate) -> Start {
+  Timecode { day, label } = timecodes.timecode_of(@at(from).frame, from)
+  scaled = i128(label.frames) * labels.per_second(to)
+  if scaled % labels.per_second(from) != 0 {
+    fail StartError.unusable(@written, to, "it falls between two frames there, so give --to-start")
+  }
+
+  carried = Label { ..label, frames: Size(scaled / labels.per_second(from)) }
+  Start { ..self, timecode: Timecode { day, label: carried }, needs_drop_frame: false }
 }

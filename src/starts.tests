@@ -53,3 +53,30 @@ test "frames or days that are too many to count are only refused at a rate" {
     0,
   ) fails StartError.not_a_timecode
 }
+
+fn carried(text: Str, from: Str, to: Str) -> Text {
+  rate = rates.parse(to).rate
+  origin = ToStart.carried_over(parse(text, 0)).at(rates.parse(from).rate, rate)
+  values.timecode_text(origin.frame, rate)
+}
+
+test carried {
+  "00:59:58:12", "24", "48"                      => "00:59:58:24"
+  "00:59:58:12", "24", "29.97"                   => "00:59:58:15"
+  "00:59:58:12", "24", "23.976"                  => "00:59:58:12"
+  "23:59:50;15-1d", "29.97df", "24"              => "23:59:50:12-1d"
+  "00595840", "50", "25"                         => "00:59:58:20"
+  "01:01:00:01", "24", "119.88ndf"               => "01:01:00:005"
+  "01:01:00:01", "12", "119.88df"                => "01:01:00;010"
+  "0:0:0:4294967294", "4294967295", "4294967295" => "00:00:00:4294967294"
+}
+
+test "a start isn't carried over to a label that's skipped, or to between two" {
+  (text, from, to) = each(
+    ("01:01:00:02", "60", "29.97df"),
+    ("01:01:00:01", "24", "119.88df"),
+    ("00:59:58:12", "24", "25"),
+    ("00:59:58:12", "24", "12.5"),
+  )
+  expect carried(text, from, to) fails StartError.unusable(_, _, _)
+}

@@ -9,6 +9,10 @@ pub proof fn a_start_keeps_its_part_of_a_second(start: Start, from: Rate, to: Ra
     there = timecodes.timecode_of(carried.frame, to)
     reads_as_same_time(here, from, there, to) and carried.number == origin.number
   }
+
+  if start.carried_over(from, to) returns carried and carried.timecode is some(timecode) {
+    timecodes.a_timecode_reads_back(timecode, to)
+  }
 }
 
 // It's only refused if the --to rate has no such timecode.
