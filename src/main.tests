@@ -1319,3 +1319,43 @@ test "between whole rates, a start that's carried over never moves a timecode" (
     }
   })
 }
+
+test "a bare --to is drop-frame all through a drop-frame list, but for a shot with ndf"
+    with scenarios {
+  with_tool(() => {
+    input = """
+      b 00:59:59:00@24 01:00:04:00@24
+      a 01:00:00;00 01:00:04;00
+      old 01:00:00:00@29.97ndf 01:00:04:00@29.97ndf
+      """
+    expect run_command("shots --rate 29.97 --to 29.97", input: input) == prints("""
+      b at 24                in          out       length    handle in   handle out
+        timecode    00:59:59:00  01:00:04:00  00:00:05:00  00:59:58:16  01:00:04:08
+        frames            86376        86496          120        86368        86504
+        35mm            5398+08      5406+00         7+08      5398+00      5406+08
+      b at 29.97df           in          out       length    handle in   handle out
+        timecode    00:59:59;00  01:00:04;00  00:00:05;00  00:59:58;20  01:00:04;10
+        frames           107862       108012          150       107852       108022
+        35mm            6741+06      6750+12         9+06      6740+12      6751+06
+      Rounding outward at 29.97df adds 138/1001 of a frame before the shot and 12/1001 after it.
+
+      a at 29.97df           in          out       length    handle in   handle out
+        timecode    01:00:00;00  01:00:04;00  00:00:04;00  00:59:59;22  01:00:04;08
+        frames           107892       108012          120       107884       108020
+        35mm            6743+04      6750+12         7+08      6742+12      6751+04
+      a at 29.97df           in          out       length    handle in   handle out
+        timecode    01:00:00;00  01:00:04;00  00:00:04;00  00:59:59;22  01:00:04;08
+        frames           107892       108012          120       107884       108020
+        35mm            6743+04      6750+12         7+08      6742+12      6751+04
+
+      old at 29.97ndf           in          out       length    handle in   handle out
+        timecode       01:00:00:00  01:00:04:00  00:00:04:00  00:59:59:22  01:00:04:08
+        frames              108000       108120          120       107992       108128
+        35mm               6750+00      6757+08         7+08      6749+08      6758+00
+      old at 29.97ndf           in          out       length    handle in   handle out
+        timecode       01:00:00:00  01:00:04:00  00:00:04:00  00:59:59:22  01:00:04:08
+        frames              108000       108120          120       107992       108128
+        35mm               6750+00      6757+08         7+08      6749+08      6758+00
+      """)
+  })
+}
