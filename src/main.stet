@@ -155,15 +155,15 @@ fn add_shot(edit output: Text, line: [u8], defaults: Defaults, layout: ShotLayou
   claim if succeeds {
     shots.parse_line(line, defaults, layout.start, layout.out_point) returns parsed
       and match parsed {
-        some(shot) =>
-          output.starts_with(old output) and output.ends_with(report.shot_table(shot, layout))
+        some(shot) => output.starts_with(old output)
+          and output.ends_with(report.shot_table(shot, defaults, layout))
         none => output == old output
       }
   }
 
   shot = shots.parse_line(line, defaults, layout.start, layout.out_point) else return
   if not output.is_empty() { output.add("\n") }
-  output.add(report.shot_table(shot, layout))
+  output.add(report.shot_table(shot, defaults, layout))
 }
 
 fn run(options: Options) {

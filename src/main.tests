@@ -585,14 +585,14 @@ test "a list at rates as they're typed prints what the model does" (
   list = drawn.filter(shot => not shot.typing.is_refused(all_ends))
   group = list.flat_map(shot => shot.typing.ends())
   speeds = list.map(shot => shot.typing.speed(group))
-  reel = drawn_reel.usable_at(speeds, speed => to?.target_for(speed))
+  reel = drawn_reel.usable_at(speeds, speed => to?.target_in_list(speed, group))
   var input = "", expected = List<Text>()
   for number, typed in list {
     (first, last, speed) = (Int(typed.first), typed.last(), speeds[number])
     input.add(typed.line(number, rate, reel.start_at(speed)))
     shot = Shot { first, last, speed, handles: 8, is_inclusive: false, film: :wide, reel }
     if number > 0 { expected.push("") }
-    expected.append(shot.lines("sh{number}", to?.target_for(speed)))
+    expected.append(shot.lines("sh{number}", to?.target_in_list(speed, group)))
   }
 
   with_tool(() => {
@@ -650,7 +650,7 @@ test "a bare --to follows the total" with scenarios {
   })
 }
 
-test "a bare --to follows each shot" with scenarios {
+test "a bare --to follows the list, or a shot's ndf" with scenarios {
   with_tool(() => {
     input = """
       sh010 107892 108012
@@ -1357,5 +1357,25 @@ test "a bare --to is drop-frame all through a drop-frame list, but for a shot wi
         frames              108000       108120          120       107992       108128
         35mm               6750+00      6757+08         7+08      6749+08      6758+00
       """)
+  })
+}
+
+// The ways to write a point that don't say ndf. Each _ is a number of seconds.
+table Point | template: Str {
+  film      | "0:0:_:0@24"
+  sound     | "_+00@48000"
+  bare      | "_@29.97"
+  semicolon | "0:0:_;0@29.97"
+  with_df   | "_@59.94df"
+}
+
+test "with no ndf, a bare --to numbers every shot of a list the same way" (points: List<Point>)
+    with scenarios {
+  lines =
+    points.map(point => "a {point.template.replace("_", "1")} {point.template.replace("_", "2")}")
+  with_tool(() => {
+    rows = printed_lines("shots --to 119.88", lines.join("\n"))
+    counts = ["df", "ndf"].map(suffix => rows.count(row => row.starts_with("a at 119.88{suffix} ")))
+    expect counts.has(points.size) and counts.has(0)
   })
 }

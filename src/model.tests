@@ -390,3 +390,9 @@ pub fn ShotTyping.speed(self, group: [Typing]) -> Speed {
 }
 
 pub fn TypedRate.target_for(self, converted: Speed) -> Speed { @speed(converted.skipped > 0) }
+
+// `group` is all the values of the shot's list. Among drop-frame ones, only ndf makes a shot
+// non-drop.
+pub fn TypedRate.target_in_list(self, shot: Speed, group: [Typing]) -> Speed {
+  @speed(has_drop_frame(group) and shot is not :non_drop | :double | :fourfold)
+}

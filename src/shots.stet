@@ -4,7 +4,7 @@ part proofs/shot_lists
 import ./frames { Frame, max_frame }
 import ./places { distance }
 import ./ranges { Range }
-import ./rates { Rate, has_two_numberings, is_same_speed }
+import ./rates { Rate, WrittenRate, has_two_numberings, is_same_speed }
 import ./starts { Origin, Start }
 import ./values { Defaults, Value }
 
@@ -60,6 +60,14 @@ fn without_byte_order_marks(line: [u8]) -> [u8] {
 // The defaults that each of a list's lines is read with.
 pub fn defaults_for(list: [List<u8>], given: Defaults) -> Defaults {
   Defaults { ..given, is_among_drop_frame: list.any(line => has_drop_frame_point(line, given)) }
+}
+
+// The rate that --to means for a shot of a list that's read with these defaults.
+pub fn Shot.target_rate(self, to: WrittenRate, _defaults: Defaults) -> Rate {
+  claim is_same_speed(result, to.rate)
+  claim if not to.is_bare() { result == to.rate }
+
+  to.resolve(@range.rate.is_drop_frame)
 }
 
 // The in and out points are the second and third words, even on a line that's bad.

@@ -25,6 +25,31 @@ pub proof fn nothing_slips_into_non_drop(
   }
 }
 
+// A bare --to is drop-frame just when the list has a drop-frame value, but for a shot that ndf made
+// non-drop. So only ndf can put both numberings in one list.
+pub proof fn a_bare_to_follows_the_list(
+  list: [List<u8>],
+  given: Defaults,
+  start: Start,
+  out_point: OutPoint,
+  to: WrittenRate,
+  at: Size,
+) {
+  require at < list.size, to.is_bare()
+
+  spec defaults = defaults_for(list, given)
+
+  claim if parse_line(list[at], defaults, start, out_point) returns some(shot) {
+    rate = shot.range.rate
+    list[at].utf8() is some(text)
+      and text.words().list() is [_, in_text, out_text, ..]
+      and shot.target_rate(to, defaults).is_drop_frame
+        == (defaults.is_among_drop_frame
+          and not (has_two_numberings(rate)
+            and is_written_non_drop(in_text, out_text, rate, given)))
+  }
+}
+
 // Each of its timecodes has ndf, and so does its in point if it has none.
 spec fn is_written_non_drop(in_text: Str, out_text: Str, rate: Rate, given: Defaults) -> Bool {
   (if values.is_timecode(out_text, rate) { values.says_non_drop(out_text, given) })
