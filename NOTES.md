@@ -24,6 +24,7 @@
    or a semicolon, or in feet and frames.
 15. A start that's carried over to `--to` is the same part of the way through its second at both
    rates.
+16. A bare `--to` never gives both numberings in one list, unless `ndf` was written.
 
 ## Other rules
 - A shot's out point isn't part of the shot, as in an edit decision list, unless `--inclusive` is
@@ -53,7 +54,9 @@
 - A bare rate is 29.97, 59.94 or 119.88, however it's spelled, with no `df` or `ndf`. It's
   drop-frame for a timecode with a semicolon, and for a frame number or a film length in a sum or a
   list that has a drop-frame value. Any other value at it is non-drop.
-- A bare `--to` is drop-frame just when the value, total or shot that's being converted is.
+- In `convert` or a sum, a bare `--to` is drop-frame just when the value or the total is. In a list,
+  it's drop-frame just when the list has a drop-frame value, except for a shot that's non-drop at
+  29.97, 59.94 or 119.88. An `ndf` at any other speed makes no difference.
 - A semicolon with `ndf`, or at any other rate, is refused.
 - If a sum or a list has a drop-frame value, at any speed, a timecode in it that has only colons and
   a bare rate is a bad value. `convert` takes each value on its own, and `--to` isn't a value.

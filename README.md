@@ -68,7 +68,9 @@ with more or fewer digits, or with a minus sign, is a frame number.
 A *bare* rate is 29.97, 59.94 or 119.88 with no `df` or `ndf`. If any value in a sum or a shot list
 is drop-frame, so are its frame numbers and film lengths at a bare rate. A timecode there with only
 colons and a bare rate is refused, so write `df` or `ndf` after its rate to say which you mean. A
-bare `--to` is drop-frame just when the value, total or shot that it converts is.
+bare `--to` is drop-frame just when the value or total that it converts is. In a list with a
+drop-frame value, it's drop-frame for every shot, except one that `ndf` made non-drop at 29.97, 59.94
+or 119.88.
 
 It exits with 1 for a bad value or shot, 2 for a bad command line or a file that can't be read, and
 3 if its results couldn't be written. A closed pipe, as with `| head`, ends it quietly with 141.
@@ -160,7 +162,11 @@ puts those steps together rightly is only tested.
   non-drop in a sum or a list with no drop-frame value is only tested.
 - Each line of a list is read the same way in any order of the lines.
 - A value or a `--to` with `df` or `ndf` is read that way, and a shot is numbered as its timecodes
-  are, or else as its in point is. That a bare `--to` follows what it converts is only tested.
+  are, or else as its in point is.
+- A bare `--to` is drop-frame for every shot of a list that's found to have a drop-frame value, as it
+  is if any shot is drop-frame, and for no shot of another list. The one exception is a shot that
+  `ndf` made non-drop at 29.97, 59.94 or 119.88, which stays non-drop. That a bare `--to` follows a
+  value of `convert` or a total is only tested.
 
 **Sums and changes of rate**
 - A total is exactly the first value with each of the others added, or each taken away, at any mix

@@ -1379,3 +1379,15 @@ test "with no ndf, a bare --to numbers every shot of a list the same way" (point
     expect counts.has(points.size) and counts.has(0)
   })
 }
+
+test "a shot's ndf only keeps a bare --to non-drop at a speed that has drop-frame" with scenarios {
+  with_tool(() => {
+    (rate, to, numbered) = each(
+      ("24ndf", "29.97", "29.97df"),
+      ("59.94ndf", "29.97", "29.97ndf"),
+      ("24", "29.97ndf", "29.97ndf"),
+    )
+    rows = printed_lines("shots --rate {rate} --to {to}", "a 0 24\nb 0@29.97df 30@29.97df\n")
+    expect rows[4].starts_with("a at {numbered} ")
+  })
+}

@@ -22,10 +22,7 @@ pub data WrittenRate { rate: Rate, states_numbering: Bool }
 pub fn WrittenRate.is_bare(self) -> Bool {
   claim result == (not @states_numbering and has_two_numberings(@rate))
 
-  proof lowest_terms_are_unique(@rate.numerator, @rate.denominator, 30000, 1001)
-  proof lowest_terms_are_unique(@rate.numerator, @rate.denominator, 60000, 1001)
-  proof lowest_terms_are_unique(@rate.numerator, @rate.denominator, 120000, 1001)
-  not @states_numbering and has_drop_frame_form(@rate.numerator, @rate.denominator)
+  not @states_numbering and @rate.can_be_drop_frame()
 }
 
 // The rate that's meant. A bare one is drop-frame if what it comes with is.
@@ -76,10 +73,19 @@ pub fn Rate.new(numerator: Term, denominator: Term = 1) -> Rate {
   Rate { numerator: numerator / common, denominator: denominator / common }
 }
 
+pub fn Rate.can_be_drop_frame(self) -> Bool {
+  claim result == has_two_numberings(self)
+
+  proof lowest_terms_are_unique(@numerator, @denominator, 30000, 1001)
+  proof lowest_terms_are_unique(@numerator, @denominator, 60000, 1001)
+  proof lowest_terms_are_unique(@numerator, @denominator, 120000, 1001)
+  has_drop_frame_form(@numerator, @denominator)
+}
+
 pub fn Rate.with_drop_frame(self) -> Rate {
   claim if succeeds { result.is_drop_frame and is_same_speed(result, self) }
 
-  if not has_drop_frame_form(@numerator, @denominator) { fail RateError.no_drop_frame }
+  if not @can_be_drop_frame() { fail RateError.no_drop_frame }
   Rate { ..self, is_drop_frame: true }
 }
 
@@ -117,7 +123,7 @@ pub Rate is Shown {
       "{@numerator}/{@denominator}"
     }
 
-    if not has_drop_frame_form(@numerator, @denominator) { return speed }
+    if not @can_be_drop_frame() { return speed }
     if @is_drop_frame { "{speed}df" } else { "{speed}ndf" }
   }
 }

@@ -63,11 +63,13 @@ pub fn defaults_for(list: [List<u8>], given: Defaults) -> Defaults {
 }
 
 // The rate that --to means for a shot of a list that's read with these defaults.
-pub fn Shot.target_rate(self, to: WrittenRate, _defaults: Defaults) -> Rate {
+pub fn Shot.target_rate(self, to: WrittenRate, defaults: Defaults) -> Rate {
   claim is_same_speed(result, to.rate)
   claim if not to.is_bare() { result == to.rate }
 
-  to.resolve(@range.rate.is_drop_frame)
+  // Among drop-frame values, a shot that could be drop-frame is, unless it was written with ndf.
+  own = @range.rate
+  to.resolve(if own.can_be_drop_frame() { own.is_drop_frame } else { defaults.is_among_drop_frame })
 }
 
 // The in and out points are the second and third words, even on a line that's bad.

@@ -32,14 +32,16 @@ pub proof fn a_bare_to_follows_the_list(
   given: Defaults,
   start: Start,
   out_point: OutPoint,
-  to: WrittenRate,
+  to_text: Str,
   at: Size,
 ) {
-  require at < list.size, to.is_bare()
+  require at < list.size
 
   spec defaults = defaults_for(list, given)
 
-  claim if parse_line(list[at], defaults, start, out_point) returns some(shot) {
+  claim if rates.parse(to_text) returns to
+      and to.is_bare()
+      and parse_line(list[at], defaults, start, out_point) returns some(shot) {
     rate = shot.range.rate
     list[at].utf8() is some(text)
       and text.words().list() is [_, in_text, out_text, ..]
