@@ -1391,3 +1391,33 @@ test "a shot's ndf only keeps a bare --to non-drop at a speed that has drop-fram
     expect rows[4].starts_with("a at {numbered} ")
   })
 }
+
+test "a comment that's indented with a no-break space is passed over" with scenarios {
+  with_tool(() => {
+    input = "\u{a0}#old 100 200\n\u{3000}\nsh010\u{3000}100\u{a0}200\u{2009}#\u{202f}retake\n"
+    expect run_command("shots --rate 24", input: input) == prints("""
+      sh010 at 24           in          out       length    handle in   handle out
+        timecode   00:00:04:04  00:00:08:08  00:00:04:04  00:00:03:20  00:00:08:16
+        frames             100          200          100           92          208
+        35mm              6+04        12+08         6+04         5+12        13+00
+      """)
+  })
+}
+
+const other_spaces = "\u{a0}\u{1680}\u{2000}\u{2001}\u{2002}\u{2003}\u{2004}\u{2005}\u{2006}"
+  + "\u{2007}\u{2008}\u{2009}\u{200a}\u{202f}\u{205f}\u{3000}"
+
+test "each kind of space does in a list just what a plain one does" with scenarios {
+  with_tool(() => {
+    input = each(
+      " #old 0 10\n \n  a 0  10 \nb 0 10 # retake\n",
+      "a 0 10\n #old 0:0:0;0 0:0:1;0\n",
+      "a 0 10\nb 0:0:0;0 0:0:1;0\n",
+      "two words 0 10\n",
+    )
+    plain = run_command("shots --rate 29.97", input: input)
+    for space in other_spaces.chars {
+      expect run_command("shots --rate 29.97", input: input.replace(" ", "{space}")) == plain
+    }
+  })
+}
