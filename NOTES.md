@@ -78,6 +78,8 @@
 - A shot list's lines may end with LF, CR LF, a lone CR or any other Unicode line break.
 - A byte-order mark at the start of any line is ignored, so lists can be joined with `cat`.
 - A shot's line is exactly three words. A word that begins with # starts a comment.
+- Words are separated by a tab, a plain space, U+00A0, U+1680, U+2000 to U+200A, U+202F, U+205F or
+  U+3000. A line with only those is blank.
 - A shot's name can't begin with #, since that line is a comment.
 - A shot's two ends have to run at the same speed. If both are timecodes, both or neither have to be
   drop-frame. The shot is numbered as its timecodes are, or else as its in point is.

@@ -37,7 +37,8 @@ Build it with `stet release -o out/timecode`, and put out/ on your PATH.
 
 `add` works as `subtract` does. Their values may have different rates, and the total is shown at the
 first one's. `shots` reads standard input if there's no file. A word that begins with # starts a
-comment, so a shot's name can't begin with #: that line is passed over.
+comment, so a shot's name can't begin with #: that line is passed over. No-break, full-width and
+other Unicode spaces separate words as a plain one does.
 
 | To write | Use |
 |-|-|
@@ -179,8 +180,8 @@ puts those steps together rightly is only tested.
   of both. Both count from one start, which is numbered as the shot is. A line of three words is
   accepted if its points are good values at one rate that can use the start, and hold a frame or more.
 - Only a blank line or a comment is passed over, no other word is ignored, and a comment is never
-  read as a shot. Here a comment begins at any word that starts with #, even a shot's name, and only
-  plain spaces and tabs separate words.
+  read as a shot. Here a comment begins at any word that starts with #, even a shot's name. Cutting
+  a line into words, at each kind of space, is only tested.
 - Each line that's read adds its shot to the output, and no shots are printed if one is bad. Cutting
   the list into lines, going through them all and printing that output are only tested.
 - At the shot's own rate, its in and out points are the ones that were written, its length is the

@@ -1,6 +1,7 @@
 // Shot lists, which have a line such as "sh010 01:00:00:00 01:00:04:00" for each shot.
 part proofs/shot_lists
 
+import unicode
 import ./frames { Frame, max_frame }
 import ./places { distance }
 import ./ranges { Range }
@@ -83,9 +84,10 @@ fn has_drop_frame_point(line: [u8], defaults: Defaults) -> Bool {
   }
 }
 
-// A word that begins with # starts a comment.
+// A word that begins with # starts a comment. Any kind of space separates words, since a list
+// that's pasted from mail may have no-break ones.
 fn words_before_comment(text: Str) -> List<Str> {
-  var words = text.words().list()
+  var words = unicode.words(text)
   if words.find_where(word => word.starts_with("#")) is some(comment) { words.truncate(comment) }
   words
 }
@@ -94,7 +96,7 @@ fn words_before_comment(text: Str) -> List<Str> {
 pub fn parse_line(line: [u8], defaults: Defaults, start: Start, out_point: OutPoint) -> Shot? {
   claim if succeeds and result is some(shot) {
     line.utf8() is some(text)
-      and text.words().list() is [name, in_text, out_text, ..]
+      and unicode.words(text) is [name, in_text, out_text, ..]
       and shot.name == name
       and shot.range == parse_range(in_text, out_text, defaults, start, out_point)
   }
@@ -103,11 +105,11 @@ pub fn parse_line(line: [u8], defaults: Defaults, start: Start, out_point: OutPo
   claim if succeeds and result is some(shot) {
     not shot.name.starts_with("#")
       and line.utf8() is some(text)
-      and if text.words().list() is [_, _, _, fourth, ..] { fourth.starts_with("#") }
+      and if unicode.words(text) is [_, _, _, fourth, ..] { fourth.starts_with("#") }
   }
 
   // Three words that make a range are accepted.
-  claim if line.utf8() is some(text) and text.words().list() is [name, in_text, out_text] {
+  claim if line.utf8() is some(text) and unicode.words(text) is [name, in_text, out_text] {
     has_comment = name.starts_with("#") or in_text.starts_with("#") or out_text.starts_with("#")
     if not has_comment and parse_range(in_text, out_text, defaults, start, out_point) returns _ {
       succeeds and result is not none
@@ -116,7 +118,7 @@ pub fn parse_line(line: [u8], defaults: Defaults, start: Start, out_point: OutPo
 
   // Only a blank line or a comment is passed over.
   claim if succeeds and result is none {
-    line.utf8() is some(text) and if text.words().list() is [first, ..] { first.starts_with("#") }
+    line.utf8() is some(text) and if unicode.words(text) is [first, ..] { first.starts_with("#") }
   }
 
   text = line.utf8() else fail ShotError.not_utf8

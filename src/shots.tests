@@ -42,3 +42,14 @@ test "a line that isn't a shot is refused" {
   expect read("a 00:01:00;00 00:02:00;02") fails ShotError.bad_value(_)
   expect read([0xff]) fails ShotError.not_utf8
 }
+
+test "only a tab or a space separates a line's words" {
+  for code in 0..0x3100 {
+    character = Char.of(u32(code)) else panic("these are all characters")
+    is_line_break = code is 0xa..=0xd | 0x85 | 0x2028 | 0x2029
+    is_space = code is 0x9 | 0x20 | 0xa0 | 0x1680 | 0x2000..=0x200a | 0x202f | 0x205f | 0x3000
+    if not is_line_break {
+      expect words_before_comment("a{character}b").size == if is_space { 2 } else { 1 }
+    }
+  }
+}

@@ -20,7 +20,7 @@ pub proof fn nothing_slips_into_non_drop(
       and has_two_numberings(second.range.rate)
       and not second.range.rate.is_drop_frame {
     list[other].utf8() is some(text)
-      and text.words().list() is [_, in_text, out_text, ..]
+      and unicode.words(text) is [_, in_text, out_text, ..]
       and is_written_non_drop(in_text, out_text, second.range.rate, given)
   }
 }
@@ -44,7 +44,7 @@ pub proof fn a_bare_to_follows_the_list(
       and parse_line(list[at], defaults, start, out_point) returns some(shot) {
     rate = shot.range.rate
     list[at].utf8() is some(text)
-      and text.words().list() is [_, in_text, out_text, ..]
+      and unicode.words(text) is [_, in_text, out_text, ..]
       and shot.target_rate(to, defaults).is_drop_frame
         == (defaults.is_among_drop_frame
           and not (has_two_numberings(rate)
