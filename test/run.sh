@@ -53,6 +53,16 @@ sed 's/ 0 24$/ 00:00:00:00 24/' frames.txt > colons.txt
 run 1 "$PROGRAM" shots colons.txt --rate 29.97
 expect_same "$(cut -d ' ' -f 2-4 err | tr '\n' ' '; cat out)" "line 1: 00:00:00:00: 1 bad line, "
 
+# The day pasted from mail, from half a second in, into a master that its last shot makes drop-frame.
+no_break=$(printf '\302\240')
+{ cat day.txt; echo ' #old 0 24'; echo 'last 0@59.94df 60@59.94df'; } | sed "s/ /$no_break/g" > mail.txt
+run 0 "$PROGRAM" shots mail.txt --rate 24 --start 09595812 --to 29.97 --handles 0
+expect_same "$(grep -c ' at 29.97df  ' out) $(grep -c old out)" "86401 0"
+expect_same "$(sed -n 6p out | tr -s ' ' | cut -d ' ' -f 3) $(last_row timecode | cut -d ' ' -f 3)" \
+  "09:59:58;15 09:59:58;06"
+run 1 "$PROGRAM" shots mail.txt --rate 24 --start 09595812 --to 25
+expect_same "$(grep -c 'the start 09595812 .* at 25: .* --to-start' err; cat out)" 86400
+
 # 24,000 frames at 23.976, added one at a time, take exactly 1,001 seconds.
 run 0 "$PROGRAM" add $(yes 1 | head -n 24000) --rate 23.976 --to 25
 expect_same "$(last_row equals)" "equals 25 00:16:41:00 25025 1564+01 1001.000"
