@@ -70,8 +70,9 @@
 - A timecode without its colons has two digits for each field, at any rate. A message gives it as it
   was typed.
 - Eight digits before a `+` are feet, unless a day follows, as in `00000100+1d`.
-- Leading zeros don't matter, in a value or a rate, unless they bring a number to exactly eight digits
-  and so make it a timecode. Any of a timecode's separators may be the semicolon.
+- Leading zeros don't matter, in a value or a rate, unless they bring a value to exactly eight digits
+  or past that, and so change whether it's a timecode. Any of a timecode's separators may be the
+  semicolon.
 - A length's timecode is the label of the frame that far from 00:00:00:00. So one drop-frame minute
   of 1,800 frames is 00:01:00;02, and a negative length wraps to the day before.
 - The seconds column is the only rounded number. It's to the nearest millisecond.

@@ -164,10 +164,10 @@ puts those steps together rightly is only tested.
 - Each line of a list is read the same way in any order of the lines.
 - A value or a `--to` with `df` or `ndf` is read that way, and a shot is numbered as its timecodes
   are, or else as its in point is.
-- A bare `--to` is drop-frame for every shot of a list that's found to have a drop-frame value, as it
-  is if any shot is drop-frame, and for no shot of another list. The one exception is a shot that
-  `ndf` made non-drop at 29.97, 59.94 or 119.88, which stays non-drop. That a bare `--to` follows a
-  value of `convert` or a total is only tested.
+- A bare `--to` is drop-frame for every shot of a list that's found to have a drop-frame value, and
+  for no shot of another list. The one exception is a shot that `ndf` made non-drop at 29.97, 59.94 or
+  119.88, which stays non-drop. Finding those values is only tested, and so is that a bare `--to`
+  follows a value of `convert` or a total.
 
 **Sums and changes of rate**
 - A total is exactly the first value with each of the others added, or each taken away, at any mix

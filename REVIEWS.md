@@ -1,4 +1,5 @@
 # Reviews
+Gaps 1, 5, 6 and 7 below have since been fixed. The owner has decided that the others stand.
 
 ## 2027-01-07, of b2b6a51
 **No bug was found.** Some gaps that could hurt a user are listed below.
