@@ -1,6 +1,9 @@
 // Runs the real main on a simulated machine. end_to_end/ has a file of tests for each subject.
 import server/scenarios { CommandResult, run_command, write_file }
-import ./model { Film, Notation, Reel, Sheet, Shot, ShotTyping, Speed, TypedRate, Typing, Zero }
+import ./end_to_end/commands {
+  ExactShot, Sum, Options, To, TypedShot, TypedValue, group_of, listed, shots_command, sum_command,
+}
+import ./model { Reel, Speed, TypedRate, Zero }
 
 pub fn with_tool(scene: fn()) { scenarios.run(main, autostart: false, scene) }
 
@@ -235,112 +238,6 @@ test "a shot is refused if its handles or its new frames can't be counted" with 
   })
 }
 
-data DrawnValue { frame: i32, speed: Speed, notation: Notation }
-
-fn DrawnValue.argument(self, default_speed: Speed, film: Film, start: Zero) -> Text {
-  "'{start.spelled(@frame, @notation, @speed, film)}{rate_suffix(@speed, default_speed)}'"
-}
-
-// A value is written with its own rate unless that's the one that --rate gives.
-fn rate_suffix(speed: Speed, default_speed: Speed) -> Text {
-  if speed == default_speed { "" } else { "@{speed.written}" }
-}
-
-fn options(default_speed: Speed, to: Speed?, film: Film, reel: Reel) -> Text {
-  target = if to is some(speed) { "--to {speed.written}" } else { "" }
-  "--rate {default_speed.written} --film {film.written} {target} {reel.options(to is not none)}"
-}
-
-test "convert prints what the model does" (
-  value: DrawnValue,
-  default_speed: Speed,
-  to: Speed?,
-  film: Film,
-  drawn_reel: Reel,
-) with scenarios {
-  reel = drawn_reel.usable_at([value.speed], _ => to)
-  start = reel.start_at(value.speed)
-  var sheet = Sheet(film)
-  sheet.show_frame("value", value.frame, value.speed, start)
-  if to is some(speed) {
-    to_start = reel.to_start_at(value.speed, speed)
-    sheet.show_time(start.ticks_to(value.frame, value.speed), speed, to_start)
-  }
-
-  with_tool(() => {
-    operand = value.argument(default_speed, film, start)
-    arguments = "convert {operand} {options(default_speed, to, film, reel)}"
-    expect printed_lines(arguments) == sheet.lines()
-  })
-}
-
-test "add and subtract print what the model does" (
-  first: DrawnValue,
-  second: DrawnValue,
-  more: List<DrawnValue>,
-  default_speed: Speed,
-  to: Speed?,
-  film: Film,
-  drawn_reel: Reel,
-) with scenarios {
-  (command, symbol, sign) = each(("add", "+", 1), ("subtract", "-", -1))
-  reel = drawn_reel.usable_at([first.speed], _ => to)
-  start = reel.start_at(first.speed)
-  var sheet = Sheet(film), ticks = start.ticks_to(first.frame, first.speed)
-  var operands = first.argument(default_speed, film, start)
-  sheet.show_frame("", first.frame, first.speed, start)
-  for other in [second] + more {
-    sheet.show_frame(symbol, other.frame, other.speed, Zero {})
-    ticks += sign * Int(other.frame) * other.speed.ticks_per_frame
-    operands.add(" {other.argument(default_speed, film, Zero {})}")
-  }
-
-  sheet.show_time(ticks, first.speed, start)
-  if to is some(speed) {
-    sheet.show_time(ticks, speed, reel.to_start_at(first.speed, speed))
-  }
-
-  with_tool(() => {
-    arguments = "{command} {operands} {options(default_speed, to, film, reel)}"
-    expect printed_lines(arguments) == sheet.lines()
-  })
-}
-
-data DrawnShot { start: DrawnValue, more_frames: u16, out_notation: Notation }
-
-test "shots prints what the model does" (
-  first: DrawnShot,
-  more: List<DrawnShot>,
-  handles: u8,
-  is_inclusive: Bool,
-  default_speed: Speed,
-  to: Speed?,
-  film: Film,
-  drawn_reel: Reel,
-) with scenarios {
-  list = [first] + more
-  reel = drawn_reel.usable_at(list.map(drawn => drawn.start.speed), _ => to)
-  var input = "", expected = List<Text>()
-  for number, drawn in list {
-    DrawnValue { frame, speed, notation } = drawn.start
-    last = Int(frame) + drawn.more_frames
-    shot = Shot { first: frame, last, speed, handles, is_inclusive, film, reel }
-    (rate, start) = (rate_suffix(speed, default_speed), reel.start_at(speed))
-    in_text = start.spelled(frame, notation, speed, film)
-    out_text = start.spelled(shot.out_point(last), drawn.out_notation, speed, film)
-    input.add("sh{number} {in_text}{rate} {out_text}{rate}\n")
-
-    if number > 0 { expected.push("") }
-    expected.append(shot.lines("sh{number}", to))
-  }
-
-  with_tool(() => {
-    flag = if is_inclusive { "--inclusive" } else { "" }
-    arguments = "shots --handles {handles} {flag} {options(default_speed, to, film, reel)}"
-    expect printed_lines(arguments, input) == expected
-  })
-}
-
 // Unicode's line breaks.
 table LineEnding      | characters: Str {
   lf                  | "\n"
@@ -432,34 +329,17 @@ test "a name, a comment or an unused --rate isn't a drop-frame value" with scena
   })
 }
 
-data TypedValue { frame: i32, typing: Typing }
-
-fn TypedValue.text(self, default_rate: TypedRate, start: Zero = Zero {}) -> Text {
-  @typing.text(@frame, default_rate, start)
-}
-
-// --rate is the first value's rate. The places come first, and each has its start in `origins`.
-fn typed_command(command: Str, terms: [TypedValue], origins: [Zero] = []) -> Text {
-  rate = terms[0].typing.rate
-  var arguments = "{command} --rate {rate.text()}"
-  for index, term in terms {
-    arguments.add(" '{term.text(rate, origins.get(index) else Zero {})}'")
-  }
-
-  arguments
-}
-
 test "a sum is refused just when it has a drop-frame value and colons at a bare rate" (
   first: TypedValue,
   second: TypedValue,
   more: List<TypedValue>,
 ) with scenarios {
-  terms = [first, second] + more
-  group = terms.map(term => term.typing)
+  values = [first, second] + more
+  (group, options) = (values.map(value => value.typing), Options { rate: first.typing.rate.text() })
   with_tool(() => {
-    ran = run_command(typed_command(each("add", "subtract"), terms))
-    if terms.first_where(term => term.typing.is_refused(group)) is some(bad) {
-      typed = bad.text(first.typing.rate)
+    ran = sum_command(each(Sum.all), values.map(value => value.operand(group)), options).run()
+    if values.first_where(value => value.typing.is_refused(group)) is some(bad) {
+      typed = bad.operand(group).text(options)
       reason = if typed.has(':') { needs_df_or_ndf } else { digits_need_df_or_ndf }
       expect ran == refuses(1, "{typed}: {reason}")
     } else {
@@ -468,29 +348,19 @@ test "a sum is refused just when it has a drop-frame value and colons at a bare 
   })
 }
 
-data TypedShot { first: i32, more_frames: u16, typing: ShotTyping }
-
-fn TypedShot.last(self) -> Int { Int(@first) + @more_frames }
-
-fn TypedShot.line(self, number: Int, default_rate: TypedRate, start: Zero = Zero {}) -> Text {
-  in_text = @typing.start.text(@first, default_rate, start)
-  "sh{number} {in_text} {@typing.out().text(@last() + 1, default_rate, start)}\n"
-}
-
 test "each line with colons at a bare rate is reported if the list has a drop-frame value" (
   first: TypedShot,
   more: List<TypedShot>,
 ) with scenarios {
   list = [first] + more
-  (rate, group) = (first.typing.start.rate, list.flat_map(shot => shot.typing.ends()))
-  var input = "", bad_lines = List<Text>()
+  group = group_of(list)
+  var bad_lines = List<Text>()
   for index, shot in list {
-    input.add(shot.line(index, rate))
     if shot.typing.is_refused(group) { bad_lines.push("{index + 1}") }
   }
 
   with_tool(() => {
-    ran = run_command("shots --rate {rate.text()}", input: input)
+    ran = shots_command(listed(list), Options { rate: first.typing.start.rate.text() }).run()
     reports = ran.stderr.lines().filter_map(line => line.strip_prefix("timecode: line "))
     expect reports.map(message => "{message.cut(':').0}") == bad_lines
     expect ran.exit_code == if bad_lines.is_empty() { 0 } else { 1 }
@@ -516,112 +386,21 @@ test "a shot in frame numbers is labeled like the drop-frame shots around it" wi
   })
 }
 
-fn to_option(to: TypedRate?) -> Text {
-  if to is some(rate) { "--to {rate.text()}" } else { "" }
-}
-
-test "convert at rates as they're typed prints what the model does" (
-  first: TypedValue,
-  more: List<TypedValue>,
-  to: TypedRate,
-  drawn_reel: Reel,
-) with scenarios {
-  terms = [first] + more
-  speeds = terms.map(value => value.typing.speed([value.typing]))
-  reel = drawn_reel.usable_at(speeds, speed => to.target_for(speed))
-  var expected = List<Text>()
-  for index, value in terms {
-    speed = speeds[index]
-    (start, to_speed) = (reel.start_at(speed), to.target_for(speed))
-    var sheet = Sheet(:wide)
-    sheet.show_frame("value", value.frame, speed, start)
-    sheet.show_time(start.ticks_to(value.frame, speed), to_speed, reel.to_start_at(speed, to_speed))
-    if index > 0 { expected.push("") }
-    expected.append(sheet.lines())
-  }
-
-  with_tool(() => {
-    arguments = typed_command("convert", terms, speeds.map(speed => reel.start_at(speed)))
-    expect printed_lines("{arguments} {to_option(to)} {reel.options(true)}") == expected
-  })
-}
-
-test "a sum at rates as they're typed prints what the model does" (
-  first: TypedValue,
-  second: TypedValue,
-  more: List<TypedValue>,
-  to: TypedRate?,
-  drawn_reel: Reel,
-) with scenarios {
-  (command, symbol, sign) = each(("add", "+", 1), ("subtract", "-", -1))
-  var terms = [first, second] + more
-  group = terms.map(term => term.typing)
-  total_speed = first.typing.speed(group)
-  to_speed = to?.target_for(total_speed)
-  reel = drawn_reel.usable_at([total_speed], _ => to_speed)
-  start = reel.start_at(total_speed)
-  var sheet = Sheet(:wide), ticks = start.ticks_to(first.frame, total_speed)
-  sheet.show_frame("", first.frame, total_speed, start)
-  for index, edit term in terms {
-    if term.typing.is_refused(group) { term.typing.rate.suffix = :ndf }
-    if index == 0 { continue }
-    speed = term.typing.speed(group)
-    sheet.show_frame(symbol, term.frame, speed, Zero {})
-    ticks += sign * Int(term.frame) * speed.ticks_per_frame
-  }
-
-  sheet.show_time(ticks, total_speed, start)
-  if to_speed is some(speed) {
-    sheet.show_time(ticks, speed, reel.to_start_at(total_speed, speed))
-  }
-
-  with_tool(() => {
-    arguments = "{typed_command(command, terms, [start])} {to_option(to)}"
-    expect printed_lines("{arguments} {reel.options(to is not none)}") == sheet.lines()
-  })
-}
-
-test "a list at rates as they're typed prints what the model does" (
-  drawn: List<TypedShot>,
-  rate: TypedRate,
-  to: TypedRate?,
-  drawn_reel: Reel,
-) with scenarios {
-  // The lines that would be refused are left out, along with any drop-frame values that they have.
-  all_ends = drawn.flat_map(shot => shot.typing.ends())
-  list = drawn.filter(shot => not shot.typing.is_refused(all_ends))
-  group = list.flat_map(shot => shot.typing.ends())
-  speeds = list.map(shot => shot.typing.speed(group))
-  reel = drawn_reel.usable_at(speeds, speed => to?.target_in_list(speed, group))
-  var input = "", expected = List<Text>()
-  for number, typed in list {
-    (first, last, speed) = (Int(typed.first), typed.last(), speeds[number])
-    input.add(typed.line(number, rate, reel.start_at(speed)))
-    shot = Shot { first, last, speed, handles: 8, is_inclusive: false, film: :wide, reel }
-    if number > 0 { expected.push("") }
-    expected.append(shot.lines("sh{number}", to?.target_in_list(speed, group)))
-  }
-
-  with_tool(() => {
-    arguments = "shots --rate {rate.text()} {to_option(to)} {reel.options(to is not none)}"
-    expect printed_lines(arguments, input) == expected
-  })
-}
-
 // Each line is drawn with its place in the other order.
 test "the order of a list's lines changes no table, nor whether it's refused" (
   drawn: List<(TypedShot, u8)>,
   rate: TypedRate,
   to: TypedRate?,
 ) with scenarios {
-  var lines = List<(Text, u8)>()
-  for number, (shot, place) in drawn { lines.push((shot.line(number, rate), place)) }
+  shots = drawn.map(((shot, _)) => shot)
+  list = listed(shots)
+  other_order = List.filled_by(list.size, at => at).sorted_by(at => drawn[at].1)
+  to_option = to.map(typed => To.typed_for_list(typed, group_of(shots)))
+  options = Options { rate: rate.text(), to: to_option }
 
   with_tool(() => {
-    arguments = "shots --rate {rate.text()} {to_option(to)}"
-    ran = run_command(arguments, input: lines.map(line => line.0).join(""))
-    moved =
-      run_command(arguments, input: lines.sorted_by(line => line.1).map(line => line.0).join(""))
+    ran = shots_command(list, options).run()
+    moved = shots_command(other_order.map(at => list[at]), options).run()
     expect moved.exit_code == ran.exit_code
     expect sorted_tables(moved.stdout) == sorted_tables(ran.stdout)
   })
@@ -981,7 +760,8 @@ test "a start is refused just where the model can't use it, with its label and t
 
   with_tool(() => {
     command = each("convert 0", "add 0 1@25", "subtract 0 1@25", "shots")
-    ran = run_command("{command} {options(speed, to, :wide, reel)}", input: "a 0 1\n")
+    options = Options { rate: speed.written, to: :exact(to), film: :wide, reel }
+    ran = run_command(options.arguments(command), input: "a 0 1\n")
     if is_start_bad or reel.find_to_start(speed, to) is none {
       expect ran.exit_code == 1 and ran.stdout == ""
       expect label is some(bad)
@@ -993,22 +773,23 @@ test "a start is refused just where the model can't use it, with its label and t
 }
 
 test "moving a shot with its start changes only its points' timecodes" (
-  drawn: DrawnShot,
+  drawn: ExactShot,
   start_frame: i32,
   move: i32,
   number: u32,
   to: Speed,
 ) with scenarios {
-  DrawnValue { frame, speed, notation } = drawn.start
+  speed = drawn.in_point.speed
+  options = Options { rate: speed.written, to: :exact(to) }
   with_tool(() => {
     tables = [0, Int(move)].map(by => {
       start = Zero { frame: start_frame + by, number }
-      in_text = start.spelled(frame + by, notation, speed, :wide)
-      out_text = start.spelled(frame + by + drawn.more_frames + 1, drawn.out_notation, speed, :wide)
+      var shot = drawn.listed("a")
+      shot.first.frame += by
+      shot.last.frame += by
       label = start.spelled(start.frame, :timecode, speed, :wide)
-      arguments = "shots -r {speed.written} --start '{label}' --first-frame {number}"
-        + " --to {to.written} --to-start 10:00:00:00"
-      var rows = printed_lines(arguments, "a {in_text} {out_text}\n")
+      reel = "--start '{label}' --first-frame {number} --to-start 10:00:00:00"
+      var rows = printed_lines("{options.arguments("shots")} {reel}", shot.line(options, start))
 
       // Of the timecodes at its own rate, only the length is kept.
       rows[1] = "{rows[1].words().list()[3]}"

@@ -141,7 +141,12 @@ fn left_out(minute: Int, speed: Speed) -> Int {
 fn Label.mended(self) -> Label { Label { ..self, second: 1, frame: 0, is_drop: false } }
 
 // The options for a start, each of which may be left out.
-pub data Reel { start: Label?, first_frame: u32?, to_start: Label?, to_first_frame: u32? }
+pub data Reel {
+  start: Label? = none,
+  first_frame: u32? = none,
+  to_start: Label? = none,
+  to_first_frame: u32? = none,
+}
 
 pub fn Reel.options(self, has_to: Bool) -> Text {
   var options = ""
@@ -338,20 +343,27 @@ pub table Form | notation: Notation {
   footage      | :footage
 }
 
+// The form that leaves a value as it's printed, with a semicolon just if it's drop-frame.
+pub fn Form.as_printed(notation: Notation) -> Form {
+  match notation {
+    :timecode => :semicolon
+    :frames => :frames
+    :footage => :footage
+  }
+}
+
+pub fn Form.retyped(self, printed: Str) -> Text {
+  match self {
+    :colons => printed.replace(";", ":")
+    :keypad => on_keypad(printed.replace(";", ":"))
+    :semicolon | :frames | :footage => printed
+  }
+}
+
 // How a value is typed. A semicolon is left out where it would be refused.
 pub data Typing { form: Form, rate: TypedRate }
 
 fn Typing.speed_alone(self) -> Speed { @rate.speed(@form is :semicolon) }
-
-pub fn Typing.text(self, frame: Int, default_rate: TypedRate, start: Zero = Zero {}) -> Text {
-  body = start.spelled(frame, @form.notation, @speed_alone(), :wide)
-  rate = if @rate.text() == default_rate.text() { "" } else { "@{@rate.text()}" }
-  match @form {
-    :colons => body.replace(";", ":") + rate
-    :keypad => on_keypad(body.replace(";", ":")) + rate
-    else => body + rate
-  }
-}
 
 pub fn has_drop_frame(group: [Typing]) -> Bool {
   group.any(typing => typing.speed_alone().skipped > 0)
