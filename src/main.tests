@@ -23,5 +23,4 @@ pub const needs_df_or_ndf =
 pub const digits_need_df_or_ndf =
   "it has no separators, but another value is drop-frame, so write df or ndf after its rate"
 
-pub const semicolon_at_non_drop = "a semicolon marks drop-frame timecode, but the rate is non-drop"
 pub const skipped_label = "drop-frame skips that label, and starts that minute at frame 02"

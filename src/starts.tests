@@ -54,6 +54,11 @@ test "frames or days that are too many to count are only refused at a rate" {
   ) fails StartError.not_a_timecode
 }
 
+test "a mistake in a start's clock comes before one in its frames or its day" {
+  expect parse("25:0:0:{each("x", huge, "0+d", "0+{huge}d")}", 0) fails ValueError.bad_hours
+  expect parse(each("{huge}:0:0:x", "0:{huge}:0"), 0) fails TooManyFrames {}
+}
+
 fn carried(text: Str, from: Str, to: Str) -> Text {
   rate = rates.parse(to).rate
   origin = ToStart.carried_over(parse(text, 0)).at(rates.parse(from).rate, rate)

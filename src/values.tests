@@ -140,6 +140,14 @@ test "each other mistake is refused with its reason" {
   expect read("00:00:00:9223372036854775807@24") fails TooManyFrames {}
 }
 
+test "of a timecode's mistakes, a field that can't be read comes first, and its day comes last" {
+  huge = "99999999999999999999"
+  expect read("25:0:0:x@24") fails ValueError.malformed
+  expect read(each("25:0:0:{huge}@24", "0:{huge}@24", "{huge}:0:0:x@24")) fails TooManyFrames {}
+  expect read(each("25:0:0:{frames.max_frame}@24", "25:0:0:0+d@24")) fails ValueError.bad_hours
+  expect read("0:0:0:{frames.max_frame}+d@24") fails TooManyFrames {}
+}
+
 test "what's in none of the notations is refused" {
   body = each("", "x", "1.5", "+5", "5+", "--5", "1+2+3", "1+-2", "1:2:3", "1:2:3:4:5", "1::3:4")
   expect read("{body}@24") fails ValueError.malformed

@@ -14,6 +14,25 @@ test "convert shows each value in every notation" with scenarios {
   })
 }
 
+test "a rate is printed by its name or in lowest terms, and needn't be whole" with scenarios {
+  with_tool(() => {
+    arguments = "convert 01:00:00:00@12.5 100@48000/2002 '00:01:00;008@119.88' 107@100/3"
+    expect run_command(arguments) == prints("""
+             rate  timecode     frame     35mm   seconds
+      value  12.5  01:00:00:00  46800  2925+00  3744.000
+
+             rate    timecode     frame  35mm  seconds
+      value  23.976  00:00:04:04    100  6+04    4.171
+
+             rate      timecode      frame    35mm  seconds
+      value  119.88df  00:01:00;008   7200  450+00   60.060
+
+             rate   timecode     frame  35mm  seconds
+      value  100/3  00:00:03:05    107  6+11    3.210
+      """)
+  })
+}
+
 test "--to shows the frame that a value lands on, or the two that it lands between" with scenarios {
   with_tool(() => {
     expect run_command("convert 90+00@24 01:00:00:00@23.976 --to 25") == prints("""
@@ -60,6 +79,21 @@ test "a total of mixed rates isn't rounded before it's converted" with scenarios
   })
 }
 
+test "a total of three rates lands exactly at a fourth" with scenarios {
+  with_tool(() => {
+    expect run_command("add 1+08@24 1@48 10@25 --to 48000") == prints("""
+               rate   timecode        frame     35mm  seconds
+               24     00:00:01:00        24     1+08    1.000
+      +        48     00:00:00:01         1     0+01    0.021
+      +        25     00:00:00:10        10     0+10    0.400
+      between  24     00:00:01:10        34     2+02    1.417
+      and      24     00:00:01:11        35     2+03    1.458
+      equals   48000  00:00:01:20200  68200  4262+08    1.421
+      At 24 it lands 1/10 of the way from frame 34 to 35.
+      """)
+  })
+}
+
 test "subtract can go back past midnight" with scenarios {
   with_tool(() => {
     expect run_command("subtract 00:00:01:00 1+08 12 -r 24") == prints("""
@@ -95,6 +129,8 @@ test "a bad command line exits with 2" with scenarios {
   with_tool(() => {
     expect run_command("convert 1 --rate 30df")
       == refuses(2, "--rate 30df: drop-frame timecode only exists at 29.97, 59.94 and 119.88")
+    expect run_command("convert 100 --rate 24 --to-start 10:00:00:00")
+      == refuses(2, "--to-start needs --to")
     expect run_command("convert 1@24 --to 0")
       == refuses(2, "--to 0: a rate's numbers have to be from 1 to 4294967295")
     expect run_command("convert 1@24 --film 70mm")

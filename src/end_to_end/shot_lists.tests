@@ -22,6 +22,24 @@ test "shots shows each shot's range, its length and its range with handles" with
   })
 }
 
+test "a shot may cross midnight, and its handles may reach back past it" with scenarios {
+  with_tool(() => {
+    list = "\u{feff}# Reel 2\r\nsh010 23:59:58:00 00:00:02:00+1d # over midnight\rsh020 5 6+05\r\n"
+    write_file("reel.txt", list)
+    expect run_command("shots reel.txt --rate 25 --handles 12") == prints("""
+      sh010 at 25           in             out       length    handle in      handle out
+        timecode   23:59:58:00  00:00:02:00+1d  00:00:04:00  23:59:57:13  00:00:02:12+1d
+        frames         2159950         2160050          100      2159938         2160062
+        35mm         134996+14       135003+02         6+04    134996+02       135003+14
+
+      sh020 at 25           in          out       length       handle in   handle out
+        timecode   00:00:00:05  00:00:04:01  00:00:03:21  23:59:59:18-1d  00:00:04:13
+        frames               5          101           96              -7          113
+        35mm              0+05         6+05         6+00           -0+07         7+01
+      """)
+  })
+}
+
 test "shots --to rounds outward, and says by how much" with scenarios {
   with_tool(() => {
     arguments = "shots - -r 24 --to 25 --inclusive --handles 2 --film 16mm"
@@ -66,6 +84,19 @@ test "shots says what's wrong with a line that isn't a shot" with scenarios {
       timecode: line 2: expected a one-word name, an in point and an out point
       timecode: line 3: the line isn't UTF-8
       timecode: 3 bad lines, so no shots were printed
+      """)
+  })
+}
+
+test "a blank line counts in a bad line's number" with scenarios {
+  with_tool(() => {
+    input = "a 0 10\nb 10 10\nc 20 15\n\nd 0@24 10@25\ne 5\n"
+    expect run_command("shots --rate 24", input: input) == refuses(1, """
+      line 2: the shot has no frames. If its out point is its last frame, give --inclusive
+      timecode: line 3: the out point is before the in point. If it's after midnight, add +1d to its timecode
+      timecode: line 5: the in point is at 24, but the out point is at 25
+      timecode: line 6: expected a one-word name, an in point and an out point
+      timecode: 4 bad lines, so no shots were printed
       """)
   })
 }

@@ -1,8 +1,10 @@
 // The start of a reel, and the start at the --to rate.
 import server/scenarios { CommandResult, run_command }
-import ../main { printed_lines, prints, refuses, semicolon_at_non_drop, skipped_label, with_tool }
+import ../main { printed_lines, prints, refuses, skipped_label, with_tool }
 import ../model { Reel, Speed, Zero }
 import ./commands { ExactShot, Options }
+
+const semicolon_at_non_drop = "a semicolon marks drop-frame timecode, but the rate is non-drop"
 
 const between_frames_at_25 =
   "the start 00:59:58:12 can't be used at 25: it falls between two frames there, so give --to-start"
@@ -206,6 +208,33 @@ test "a start's frames carry over to --to as the same part of a second" with sce
   })
 }
 
+test "a start is carried over from each shot's own rate" with scenarios {
+  with_tool(() => {
+    arguments = "shots --rate 24ndf --to 29.97 --start 00:59:58:12 --first-frame 1001 --handles 0"
+    input = "a 1001 3+00\nb 00:59:58;12@29.97 1031@29.97\n"
+    expect run_command(arguments, input: input) == prints("""
+      a at 24                in          out       length    handle in   handle out
+        timecode    00:59:58:12  01:00:00:12  00:00:02:00  00:59:58:12  01:00:00:12
+        frames             1001         1049           48         1001         1049
+        35mm               0+00         3+00         3+00         0+00         3+00
+      a at 29.97df           in          out       length    handle in   handle out
+        timecode    00:59:58;15  01:00:00;15  00:00:02;00  00:59:58;15  01:00:00;15
+        frames             1001         1061           60         1001         1061
+        35mm               0+00         3+12         3+12         0+00         3+12
+      Rounding outward at 29.97df adds 0 of a frame before the shot and 60/1001 after it.
+
+      b at 29.97df           in          out       length    handle in   handle out
+        timecode    00:59:58;12  00:59:59;12  00:00:01;00  00:59:58;12  00:59:59;12
+        frames             1001         1031           30         1001         1031
+        35mm               0+00         1+14         1+14         0+00         1+14
+      b at 29.97df           in          out       length    handle in   handle out
+        timecode    00:59:58;12  00:59:59;12  00:00:01;00  00:59:58;12  00:59:59;12
+        frames             1001         1031           30         1001         1031
+        35mm               0+00         1+14         1+14         0+00         1+14
+      """)
+  })
+}
+
 test "a start that would fall between two frames at --to needs --to-start" with scenarios {
   with_tool(() => {
     reel = "--rate 24 --start 00:59:58:12 --to 25"
@@ -353,6 +382,22 @@ test "a shot is refused if a handle's frame number can't be counted" with scenar
     expect run_command("{arguments} --handles 1", input: "a -0+01 0+00\n") == refuses(1, """
       line 1: that's more than 10^18 frames, which is too many to count
       timecode: 1 bad line, so no shots were printed
+      """)
+  })
+}
+
+test "a --to-start that can't be used is reported before a place that's too large, but after a shot"
+    with scenarios {
+  with_tool(() => {
+    options = "--rate 24 --to 25 --to-start 0:0:0:25"
+    unusable = "the start 0:0:0:25 can't be used at 25: at 25 a second's frames run from 0 to 24"
+    large = "999999999999999990"
+    expect run_command("convert {large} {options}") == refuses(1, "{large}: {unusable}")
+    expect run_command("add {large} 0 {options}") == refuses(1, "the total: {unusable}")
+    expect run_command("shots {options}", input: "a 0 {large}\nb 0 10\n") == refuses(1, """
+      line 1: that's more than 10^18 frames, which is too many to count
+      timecode: line 2: {unusable}
+      timecode: 2 bad lines, so no shots were printed
       """)
   })
 }
