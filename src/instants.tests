@@ -1,9 +1,10 @@
-import ./rates { Term }
+import ./model { Speed }
+import ./rates { Term, rate_named }
 
-fn instant(frame: Frame, rate: Str) -> Instant { Instant.of(frame, rates.parse(rate).rate) }
+fn instant(frame: Frame, rate: Str) -> Instant { Instant.of(frame, rate_named(rate)) }
 
 fn landed(frame: Frame, from: Str, to: Str) -> Text {
-  landing = instant(frame, from).land(rates.parse(to).rate)
+  landing = instant(frame, from).land(rate_named(to))
   if landing.is_exact() { "{landing.frame}" } else { "{landing.frame} + {landing.past()}" }
 }
 
@@ -38,25 +39,17 @@ test "a frame lands on itself at its own rate" (frame: Frame, numerator: Term, d
   expect landed(frame, rate, rate) == "{frame}"
 }
 
-table Speed | written: Str | ticks_per_frame: Int {  // There are 1,200,000 ticks to a second.
-  film      | "24"         | 50_000
-  pal       | "25"         | 48_000
-  slow_film | "23.976"     | 50_050
-  ntsc      | "29.97df"    | 40_040
-  sound     | "48000"      | 25
-}
-
 test "a sum agrees with a count of ticks that every rate divides" (
   terms: List<(i32, Speed)>,
   to: Speed,
 ) {
   var total = instant(0, "24"), ticks = 0
   for (count, speed) in terms {
-    total.advance(count, rates.parse(speed.written).rate)
+    total.advance(count, rate_named(speed.written))
     ticks += Int(count) * speed.ticks_per_frame
   }
 
-  landing = total.land(rates.parse(to.written).rate)
+  landing = total.land(rate_named(to.written))
   expect landing.frame == ticks.floor_div(to.ticks_per_frame)
   expect landing.part.mul_int(to.ticks_per_frame)
     == landing.whole.mul_int(ticks.floor_mod(to.ticks_per_frame))
@@ -67,7 +60,7 @@ test "a landing's two fractions are in lowest terms, and make up one frame" (
   from: Speed,
   to: Speed,
 ) {
-  landing = instant(frame, from.written).land(rates.parse(to.written).rate)
+  landing = instant(frame, from.written).land(rate_named(to.written))
   past = (Int(frame) * from.ticks_per_frame).floor_mod(to.ticks_per_frame)
   common = past.gcd(to.ticks_per_frame)
   (part, whole) = (past / common, to.ticks_per_frame / common)

@@ -1,6 +1,4 @@
-import ./rates
-
-fn rate_named(name: Str) -> Rate { rates.parse(name).rate }
+import ./rates { rate_named }
 
 fn frame_at(name: Str, hours: Hour, minutes: Sixtieth, seconds: Sixtieth, frames: Size) -> Int {
   frame_of(Label { hours, minutes, seconds, frames }, rate_named(name))

@@ -1,11 +1,10 @@
 import ./frames { TooManyFrames }
+import ./rates { rate_named }
 
-fn range(start: Frame, end: Frame, rate: Str) -> Range {
-  between(start, end, rates.parse(rate).rate)
-}
+fn range(start: Frame, end: Frame, rate: Str) -> Range { between(start, end, rate_named(rate)) }
 
 fn converted(start: Frame, end: Frame, from: Str, to: Str) -> (Int, Int) {
-  covering = range(start, end, from).convert(rates.parse(to).rate).range
+  covering = range(start, end, from).convert(rate_named(to)).range
   (covering.start, covering.end)
 }
 

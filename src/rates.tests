@@ -1,5 +1,7 @@
+pub fn rate_named(name: Str) -> Rate { parse(name).rate }
+
 fn ratio(text: Str) -> (Int, Int) {
-  rate = parse(text).rate
+  rate = rate_named(text)
   (rate.numerator, rate.denominator)
 }
 
@@ -23,7 +25,7 @@ test ratio {
   "2997/100"   => (2997, 100)
 }
 
-fn name(text: Str) -> Text { "{parse(text).rate}" }
+fn name(text: Str) -> Text { "{rate_named(text)}" }
 
 test name {
   "50/2"         => "25"
@@ -51,13 +53,13 @@ test "what isn't an exact rate is refused" {
 }
 
 test "a printed rate reads back" (numerator: Term, denominator: Term) {
-  rate = parse("{numerator}/{denominator}").rate
+  rate = rate_named("{numerator}/{denominator}")
   expect i128(rate.numerator) * denominator == i128(numerator) * rate.denominator
-  expect parse("{rate}").rate == rate
+  expect rate_named("{rate}") == rate
 }
 
 test "a rate that has a decimal name reads back" {
-  for (_, rate) in decimal_names { expect parse("{rate}").rate == rate }
+  for (_, rate) in decimal_names { expect rate_named("{rate}") == rate }
 }
 
 test "a rate is the same however its ratio is written" (

@@ -1,4 +1,6 @@
-fn frame(text: Str, rate: Str) -> Int { parse(text, 0).at(rates.parse(rate).rate).frame }
+import ./rates { rate_named }
+
+fn frame(text: Str, rate: Str) -> Int { parse(text, 0).at(rate_named(rate)).frame }
 
 test frame {
   "00:00:00:00", "24"       => 0
@@ -60,8 +62,8 @@ test "a mistake in a start's clock comes before one in its frames or its day" {
 }
 
 fn carried(text: Str, from: Str, to: Str) -> Text {
-  rate = rates.parse(to).rate
-  origin = ToStart.carried_over(parse(text, 0)).at(rates.parse(from).rate, rate)
+  rate = rate_named(to)
+  origin = ToStart.carried_over(parse(text, 0)).at(rate_named(from), rate)
   values.timecode_text(origin.frame, rate)
 }
 

@@ -1,7 +1,9 @@
+import ./rates { rate_named }
+
 // The total of these values, as a frame at 48.
 fn total_at_48(operation: Operation, texts: Str) -> Int {
   terms = texts.words().map(text => values.parse(text, Defaults {}))
-  landing = total(terms[0], operation, terms[1..]).land(rates.parse("48").rate)
+  landing = total(terms[0], operation, terms[1..]).land(rate_named("48"))
   expect landing.is_exact()
   landing.frame
 }

@@ -1,8 +1,9 @@
 import ./frames { TooManyFrames }
 import ./labels { LabelError }
+import ./rates { rate_named }
 
 fn on_day(day: Int, label: Label, rate: Str) -> Frame {
-  frame_of(Timecode { day, label }, rates.parse(rate).rate)
+  frame_of(Timecode { day, label }, rate_named(rate))
 }
 
 const midnight = Label { hours: 0, minutes: 0, seconds: 0, frames: 0 }

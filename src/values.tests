@@ -1,6 +1,6 @@
 import ./footage { PastEndOfFoot }
 import ./labels { LabelError }
-import ./rates { RateError, Term }
+import ./rates { RateError, Term, rate_named }
 
 fn read(text: Str) -> Text {
   value = parse(text, Defaults {})
@@ -48,14 +48,14 @@ test "other numbers, feet and rates aren't timecodes" {
 test "at up to 120 frames a second, a frame number of eight digits has a 0 before it" {
   number = each(10_000_000, 10_080_000, 23_595_923, 24_000_000, 99_999_999)
   rate = each("2/3", "24", "119.88df", "120")
-  expect number_text(number, rates.parse(rate).rate) == "0{number}"
+  expect number_text(number, rate_named(rate)) == "0{number}"
   expect read("0{number}@{rate}") == "{number} at {rate}"
 }
 
 test "above 120 frames a second, eight digits that don't begin with 0 are a frame number" {
   number = each(10_000_000, 10_080_000, 23_595_923, 24_000_000, 99_999_999)
   rate = each("120001/1000", "121", "48000")
-  expect number_text(number, rates.parse(rate).rate) == "{number}"
+  expect number_text(number, rate_named(rate)) == "{number}"
   expect read("{number}@{rate}") == "{number} at {rate}"
 }
 
@@ -172,11 +172,11 @@ test "whatever is printed reads back, at any rate" (
   denominator: Term,
   gauge: Gauge,
 ) {
-  expect_to_read_back(frame, rates.parse("{numerator}/{denominator}").rate, gauge)
+  expect_to_read_back(frame, rate_named("{numerator}/{denominator}"), gauge)
 }
 
 test "whatever is printed reads back, in drop-frame" (frame: Frame, gauge: Gauge) {
-  expect_to_read_back(frame, rates.parse(each("29.97df", "59.94df", "119.88df")).rate, gauge)
+  expect_to_read_back(frame, rate_named(each("29.97df", "59.94df", "119.88df")), gauge)
 }
 
 // Each _ is the start of a number.
