@@ -6,12 +6,12 @@ import ./ranges { Conversion, Range, is_earlier, is_ordinary, is_ordinary_change
 import ./rates { Rate }
 import ./shots { OutPoint, end_at }
 
-// `out` and `handle_out` are out points, so what they name depends on --inclusive.
+// `out_frame` and `handle_out` are out points, so what they name depends on --inclusive.
 pub data Columns {
-  start: Frame,
-  out: Frame,
+  in_frame: Frame,
+  out_frame: Frame,
   length: Frame,
-  handle_start: Frame,
+  handle_in: Frame,
   handle_out: Frame,
   rate: Rate,
 }
@@ -19,14 +19,14 @@ pub data Columns {
 pub fn at_own_rate(shot: Range, handles: Size, out_point: OutPoint) -> Columns {
   claim if succeeds {
     result.rate == shot.rate
-      and result.start == shot.start
-      and end_at(result.out, out_point) == shot.end
-      and result.length == shot.end - shot.start
-      and result.handle_start == result.start - handles
-      and result.handle_out == result.out + handles
+      and result.in_frame == shot.in_frame
+      and end_at(result.out_frame, out_point) == shot.end
+      and result.length == shot.end - shot.in_frame
+      and result.handle_in == result.in_frame - handles
+      and result.handle_out == result.out_frame + handles
   }
 
-  claim if is_ordinary(shot.start - handles, shot.end + handles) { succeeds }
+  claim if is_ordinary(shot.in_frame - handles, shot.end + handles) { succeeds }
 
   columns_of(shot, shot.with_handles(handles), out_point)
 }
@@ -41,15 +41,15 @@ pub fn at_rate(
 ) -> (Columns, Conversion) {
   claim if succeeds {
     (shown, conversion) = result
-    (end, handle_end) = (end_at(shown.out, out_point), end_at(shown.handle_out, out_point))
+    (end, handle_end) = (end_at(shown.out_frame, out_point), end_at(shown.handle_out, out_point))
     shown.rate == rate
-      and just_covers(shown.start, end, rate, shot, 0)
-      and just_covers(shown.handle_start, handle_end, rate, shot, handles)
-      and shown.length == end - shown.start
+      and just_covers(shown.in_frame, end, rate, shot, 0)
+      and just_covers(shown.handle_in, handle_end, rate, shot, handles)
+      and shown.length == end - shown.in_frame
       and conversion == shot.convert(rate)
   }
 
-  claim if is_ordinary(shot.start - handles, shot.end + handles)
+  claim if is_ordinary(shot.in_frame - handles, shot.end + handles)
       and is_ordinary_change(shot.rate, rate) {
     succeeds
   }
@@ -61,21 +61,21 @@ pub fn at_rate(
 
 fn columns_of(range: Range, padded: Range, out_point: OutPoint) -> Columns {
   Columns {
-    start: range.start,
-    out: range.end - out_point.frames_before_end,
+    in_frame: range.in_frame,
+    out_frame: range.end - out_point.frames_before_end,
     length: range.length(),
-    handle_start: padded.start,
+    handle_in: padded.in_frame,
     handle_out: padded.end - out_point.frames_before_end,
     rate: range.rate,
   }
 }
 
-// Whether the frames from `start` up to `end` hold all of the shot and `spare` frames at each of
+// Whether the frames from `in_frame` up to `end` hold all of the shot and `spare` frames at each of
 // its ends, with less than a frame over at either.
-pub spec fn just_covers(start: Int, end: Int, rate: Rate, shot: Range, spare: Int) -> Bool {
-  (first, after) = (shot.start - spare, shot.end + spare)
-  not is_earlier(first, shot.rate, start, rate)
-    and is_earlier(first, shot.rate, start + 1, rate)
+pub spec fn just_covers(in_frame: Int, end: Int, rate: Rate, shot: Range, spare: Int) -> Bool {
+  (first, after) = (shot.in_frame - spare, shot.end + spare)
+  not is_earlier(first, shot.rate, in_frame, rate)
+    and is_earlier(first, shot.rate, in_frame + 1, rate)
     and not is_earlier(end, rate, after, shot.rate)
     and is_earlier(end - 1, rate, after, shot.rate)
 }

@@ -107,7 +107,7 @@ pub spec fn is_before(a: Label, b: Label) -> Bool {
 }
 
 // With `label_of`'s claims, this pairs the day's frames with its labels one to one.
-pub proof fn a_label_reads_back(label: Label, rate: Rate) {
+pub proof fn a_frame_gives_back_its_label(label: Label, rate: Rate) {
   require exists(label, rate)
   claim label_of(frame_of(label, rate), rate) == label
 

@@ -104,7 +104,7 @@ fn print(text: Str) {
 fn convert(texts: [Text], defaults: Defaults, start: Start, target: Target?) {
   tables = texts.map(text => {
     place = read_place(text, defaults, start)
-    report.conversion(place, start, target, defaults.gauge) catch e {
+    report.value_table(place, start, target, defaults.gauge) catch e {
       fail Failure.bad_value("{text}: {e}")
     }
   })
@@ -123,7 +123,7 @@ fn sum(
   defaults = sums.defaults_for([first] + others, given)
   place = read_place(first, defaults, start)
   lengths = others.map(text => read_length(text, defaults))
-  sheet = report.sum(place, operation, lengths, start, target, defaults.gauge) catch e {
+  sheet = report.sum_table(place, operation, lengths, start, target, defaults.gauge) catch e {
     fail Failure.bad_value("the total: {e}")
   }
 

@@ -202,7 +202,7 @@ pub fn Reel.usable_at(self, speeds: [Speed], target: fn(Speed) -> Speed?) -> Ree
   }
 }
 
-// What a place is spelled from. Its timecode means what it always did.
+// What a place is spelled from. Its timecode doesn't depend on the start.
 fn Zero.count(self, frame: Int, notation: Notation) -> Int {
   match notation {
     :timecode => frame
@@ -382,23 +382,23 @@ pub fn Typing.speed(self, group: [Typing]) -> Speed {
 }
 
 // How a shot's two ends are typed. They're at one speed.
-pub data ShotTyping { start: Typing, out_form: Form, out_suffix: Suffix }
+pub data ShotTyping { in_point: Typing, out_form: Form, out_suffix: Suffix }
 
 pub fn ShotTyping.out(self) -> Typing {
-  Typing { form: @out_form, rate: TypedRate { ..@start.rate, suffix: @out_suffix } }
+  Typing { form: @out_form, rate: TypedRate { ..@in_point.rate, suffix: @out_suffix } }
 }
 
-pub fn ShotTyping.ends(self) -> List<Typing> { [@start, @out()] }
+pub fn ShotTyping.ends(self) -> List<Typing> { [@in_point, @out()] }
 
 pub fn ShotTyping.is_refused(self, group: [Typing]) -> Bool {
   are_timecodes = @ends().all(end => end.form.notation is :timecode)
   @ends().any(end => end.is_refused(group))
-    or (are_timecodes and @start.speed_alone() != @out().speed_alone())
+    or (are_timecodes and @in_point.speed_alone() != @out().speed_alone())
 }
 
 pub fn ShotTyping.speed(self, group: [Typing]) -> Speed {
   timecode_end = @ends().first_where(end => end.form.notation is :timecode)
-  (timecode_end else @start).speed(group)
+  (timecode_end else @in_point).speed(group)
 }
 
 pub fn TypedRate.target_for(self, converted: Speed) -> Speed { @speed(converted.skipped > 0) }

@@ -5,32 +5,32 @@ import ./frames { Frame, max_frame }
 import ./instants { Instant, Landing }
 import ./rates { Rate }
 
-// The frames from `start` up to `end`, which isn't one of them. Frame 0 is the start of the reel,
-// and is the same moment at every rate.
-pub data Range { start: Frame, end: Frame, rate: Rate } where 1 <= end - start <= max_frame
+// The frames from `in_frame` up to `end`, which isn't one of them. Frame 0 is the start of the
+// reel, and is the same moment at every rate.
+pub data Range { in_frame: Frame, end: Frame, rate: Rate } where 1 <= end - in_frame <= max_frame
 
-pub fn between(start: Frame, end: Frame, rate: Rate) -> Range {
-  require start < end
-  claim succeeds == (end - start <= max_frame)
+pub fn between(in_frame: Frame, end: Frame, rate: Rate) -> Range {
+  require in_frame < end
+  claim succeeds == (end - in_frame <= max_frame)
   claim if succeeds {
-    result.start == start and result.end == end and result.rate == rate
+    result.in_frame == in_frame and result.end == end and result.rate == rate
   }
 
-  _ = frames.checked(end - start)
-  Range { start, end, rate }
+  _ = frames.checked(end - in_frame)
+  Range { in_frame, end, rate }
 }
 
-pub fn Range.length(self) -> Frame { @end - @start }
+pub fn Range.length(self) -> Frame { @end - @in_frame }
 
 // The range with `spare` more frames at each end. It may begin before frame 0.
 pub fn Range.with_handles(self, spare: Size) -> Range {
   claim if succeeds {
-    result.start == @start - spare and result.end == @end + spare and result.rate == @rate
+    result.in_frame == @in_frame - spare and result.end == @end + spare and result.rate == @rate
   }
 
-  claim if is_ordinary(@start, @end) and spare <= ordinary_frames { succeeds }
+  claim if is_ordinary(@in_frame, @end) and spare <= ordinary_frames { succeeds }
 
-  between(frames.checked(@start - spare), frames.checked(@end + spare), @rate)
+  between(frames.checked(@in_frame - spare), frames.checked(@end + spare), @rate)
 }
 
 // Where a range's two ends land at another rate, and the whole frames there that cover it.
@@ -41,19 +41,20 @@ pub fn Range.convert(self, rate: Rate) -> Conversion {
 
   // None of the shot is lost.
   claim if succeeds {
-    not is_earlier(@start, @rate, result.range.start, rate)
+    not is_earlier(@in_frame, @rate, result.range.in_frame, rate)
       and not is_earlier(result.range.end, rate, @end, @rate)
   }
 
   // With one frame less at either end, some of it would be.
   claim if succeeds {
-    is_earlier(@start, @rate, result.range.start + 1, rate)
+    is_earlier(@in_frame, @rate, result.range.in_frame + 1, rate)
       and is_earlier(result.range.end - 1, rate, @end, @rate)
   }
 
   // So `head.past()` and `tail.remaining()` are what the rounding adds at each end.
   claim if succeeds {
-    is_where_it_lands(result.head, @start, @rate, rate) and result.head.frame == result.range.start
+    is_where_it_lands(result.head, @in_frame, @rate, rate)
+      and result.head.frame == result.range.in_frame
   }
 
   claim if succeeds {
@@ -61,9 +62,9 @@ pub fn Range.convert(self, rate: Rate) -> Conversion {
       and result.tail.rounded_up() == result.range.end
   }
 
-  claim if is_ordinary(@start, @end) and is_ordinary_change(@rate, rate) { succeeds }
+  claim if is_ordinary(@in_frame, @end) and is_ordinary_change(@rate, rate) { succeeds }
 
-  head = land(@start, @rate, rate)
+  head = land(@in_frame, @rate, rate)
   tail = land(@end, @rate, rate)
   Conversion { range: between(head.frame, tail.rounded_up(), rate), head, tail }
 }
@@ -98,8 +99,8 @@ pub spec fn is_where_it_lands(landing: Landing, frame: Int, from: Rate, to: Rate
 const ordinary_frames = 100_000_000_000
 
 // A range that's nowhere near too large to count, and so is never refused.
-pub spec fn is_ordinary(start: Int, end: Int) -> Bool {
-  -ordinary_frames <= start and end <= ordinary_frames
+pub spec fn is_ordinary(in_frame: Int, end: Int) -> Bool {
+  -ordinary_frames <= in_frame and end <= ordinary_frames
 }
 
 // The new rate is at most a million times as fast.

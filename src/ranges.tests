@@ -1,11 +1,13 @@
 import ./frames { TooManyFrames }
 import ./rates { rate_named }
 
-fn range(start: Frame, end: Frame, rate: Str) -> Range { between(start, end, rate_named(rate)) }
+fn range(in_frame: Frame, end: Frame, rate: Str) -> Range {
+  between(in_frame, end, rate_named(rate))
+}
 
-fn converted(start: Frame, end: Frame, from: Str, to: Str) -> (Int, Int) {
-  covering = range(start, end, from).convert(rate_named(to)).range
-  (covering.start, covering.end)
+fn converted(in_frame: Frame, end: Frame, from: Str, to: Str) -> (Int, Int) {
+  covering = range(in_frame, end, from).convert(rate_named(to)).range
+  (covering.in_frame, covering.end)
 }
 
 test converted {

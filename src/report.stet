@@ -15,7 +15,7 @@ import ./values { Defaults, Value }
 pub data Target { rate: WrittenRate, start: ToStart }
 
 // Shows one place in each notation, and where it lands at the target rate if there is one.
-pub fn conversion(place: Value, start: Start, target: Target?, gauge: Gauge) -> Text {
+pub fn value_table(place: Value, start: Start, target: Target?, gauge: Gauge) -> Text {
   var sheet = Sheet { gauge }
   sheet.add_value("value", place, start.at(place.rate))
   if target is some(to) {
@@ -30,7 +30,7 @@ pub fn conversion(place: Value, start: Start, target: Target?, gauge: Gauge) -> 
 // Adds each of the lengths in `others` to a place, or takes each from it. The total is shown at the
 // place's rate, and then at the target rate if there is one. Both come from the exact total, so
 // nothing is rounded twice.
-pub fn sum(
+pub fn sum_table(
   first: Value,
   operation: Operation,
   others: [Value],
@@ -126,10 +126,10 @@ fn range_rows(name: Str, shown: Columns, origin: Origin, layout: ShotLayout) -> 
 // The four places count from the start, and the length from zero.
 fn cells(shown: Columns, notation: Notation, origin: Origin, gauge: Gauge) -> List<Text> {
   counts = [
-    (shown.start, origin),
-    (shown.out, origin),
+    (shown.in_frame, origin),
+    (shown.out_frame, origin),
     (shown.length, Origin {}),
-    (shown.handle_start, origin),
+    (shown.handle_in, origin),
     (shown.handle_out, origin),
   ]
 

@@ -141,7 +141,7 @@ fn parse_range(
   claim if succeeds {
     (first, second) = (values.parse(in_text, defaults), values.parse(out_text, defaults))
     start.at(result.rate) returns origin
-      and result.start == distance(in_text, first, origin)
+      and result.in_frame == distance(in_text, first, origin)
       and result.end == end_at(distance(out_text, second, origin), out_point)
       and is_same_speed(result.rate, first.rate)
       and is_same_speed(result.rate, second.rate)

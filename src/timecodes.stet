@@ -32,7 +32,7 @@ pub fn frame_of(timecode: Timecode, rate: Rate) -> Frame {
 }
 
 // With `timecode_of`'s claims, this pairs the frames with the timecodes one to one.
-pub proof fn a_timecode_reads_back(timecode: Timecode, rate: Rate) {
+pub proof fn a_frame_gives_back_its_timecode(timecode: Timecode, rate: Rate) {
   claim if frame_of(timecode, rate) returns frame { timecode_of(frame, rate) == timecode }
 
   // Both timecodes name the same frame, so neither can be the later one.

@@ -185,7 +185,7 @@ pub fn TypedValue.operand(self, group: [Typing]) -> Operand {
 pub fn TypedShot.listed(self, name: Str, group: [Typing]) -> ListedShot {
   ListedShot {
     name,
-    first: typed_operand(@first, @typing.start, group),
+    first: typed_operand(@first, @typing.in_point, group),
     last: typed_operand(Int(@first) + @more_frames, @typing.out(), group),
     speed: @typing.speed(group),
   }

@@ -95,7 +95,7 @@ test "each line with colons at a bare rate is reported if the list has a drop-fr
   }
 
   with_tool(() => {
-    ran = shots_command(listed(list), Options { rate: first.typing.start.rate.text() }).run()
+    ran = shots_command(listed(list), Options { rate: first.typing.in_point.rate.text() }).run()
     reports = ran.stderr.lines().filter_map(line => line.strip_prefix("timecode: line "))
     expect reports.map(message => "{message.cut(':').0}") == bad_lines
     expect ran.exit_code == if bad_lines.is_empty() { 0 } else { 1 }

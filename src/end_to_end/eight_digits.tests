@@ -33,7 +33,7 @@ test "convert reads eight digits as a timecode, and any other number as a frame"
   })
 }
 
-test "eight digits are a timecode from ten hours on too" with scenarios {
+test "eight digits needn't begin with 0 to be a timecode" with scenarios {
   with_tool(() => {
     input = "a 09595900 10000100\nsh010 10000000 10000405\n"
     expect run_command("shots --rate 25 --start 10000000", input: input) == prints("""
@@ -87,8 +87,7 @@ test "eight digits are drop-frame when their rate says so" with scenarios {
   })
 }
 
-test "a sum may mix the two ways to type a timecode, and --first-frame is still a number"
-    with scenarios {
+test "a sum may mix the two ways to type a timecode, and --first-frame is a number" with scenarios {
   with_tool(() => {
     arguments = "subtract 01001000 00000408 00:00:01:00 12 --rate 24"
       + " --start 01000000 --first-frame 00001001"
@@ -133,7 +132,7 @@ test "a shot's points and both starts may be eight digits, which leave a name as
   })
 }
 
-test "eight digits are still a number in the other options" with scenarios {
+test "eight digits are a number in the other options" with scenarios {
   with_tool(() => {
     padded = "shots -r 00000024 --handles 00000100 --to 00000100 --to-first-frame 00001001"
     expect printed_lines(padded, "a 0 10")
@@ -190,7 +189,7 @@ test "eight digits that are refused are named as they were typed" with scenarios
   })
 }
 
-test "from ten hours on, eight digits are refused as they are with colons" with scenarios {
+test "eight digits that don't begin with 0 are refused as they are with colons" with scenarios {
   with_tool(() => {
     expect run_command("convert 10000025 --rate 25")
       == refuses(1, "10000025: at 25 a second's frames run from 0 to 24")

@@ -11,7 +11,7 @@ pub proof fn a_start_keeps_its_part_of_a_second(start: Start, from: Rate, to: Ra
   }
 
   if start.carried_over(from, to) returns carried and carried.timecode is some(timecode) {
-    timecodes.a_timecode_reads_back(timecode, to)
+    timecodes.a_frame_gives_back_its_timecode(timecode, to)
   }
 }
 

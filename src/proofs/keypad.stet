@@ -45,7 +45,7 @@ pub proof fn a_value_needs_no_colons(digits: Str, colons: Str, defaults: Default
   claim says_drop_frame(digits, defaults) == says_drop_frame(colons, defaults)
 }
 
-// This is how a start is read, and there the digits needn't begin with 0.
+// A start can't be a frame number, so any eight digits in one mean what they do with their colons.
 pub proof fn a_label_needs_no_colons(digits: Str, colons: Str) {
   require is_eight_digits(digits), is_with_colons(colons, digits)
 
@@ -57,7 +57,7 @@ pub proof fn a_label_needs_no_colons(digits: Str, colons: Str) {
 }
 
 // However many digits a film length has, it's never taken for a timecode.
-pub proof fn feet_are_still_feet(text: Str, defaults: Defaults) {
+pub proof fn feet_are_never_a_timecode(text: Str, defaults: Defaults) {
   claim if parse_footage(text.cut('@').0) returns length and parse(text, defaults) returns value {
     not is_timecode(text, value.rate) and value.frame == footage.frame_of(length, defaults.gauge)
   }
