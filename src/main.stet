@@ -94,7 +94,7 @@ fn read_place(text: Str, defaults: Defaults, start: Start) -> Value {
 }
 
 fn read_length(text: Str, defaults: Defaults) -> Value {
-  values.parse(text, defaults) catch e { fail Failure.bad_value("{text}: {e}") }
+  values.parse(text, defaults).as_length() catch e { fail Failure.bad_value("{text}: {e}") }
 }
 
 fn print(text: Str) {

@@ -9,9 +9,7 @@ import ./instants { Instant }
 import ./ranges { is_where_it_lands }
 import ./rates { Rate, WrittenRate }
 import ./starts { Origin, Start }
-import ./values { Defaults, Value }
-
-pub type Notation = timecode | number | footage
+import ./values { Defaults, Notation, Value, WrittenValue }
 
 // Reads a value as a place, with the start at the value's own rate and numbering.
 pub fn parse(text: Str, defaults: Defaults, start: Start) -> Value {
@@ -24,23 +22,18 @@ pub fn parse(text: Str, defaults: Defaults, start: Start) -> Value {
     fails
   }
 
-  Value { frame, rate } = values.parse(text, defaults)
-  Value { frame: since_start(frame, notation_of(text, rate), start.at(rate)), rate }
+  written = values.parse(text, defaults)
+  Value { frame: since_start(written, start.at(written.rate)), rate: written.rate }
 }
 
-pub fn notation_of(text: Str, rate: Rate) -> Notation {
-  if values.is_timecode(text, rate) { return :timecode }
-  if text.cut('@').0.has('+') { :footage } else { :number }
-}
-
-// How far from the start a place is, given what it reads as when it's counted from zero.
-pub fn since_start(written: Frame, notation: Notation, origin: Origin) -> Frame {
-  frames.checked(written - start_in(notation, origin))
+// How far from the start a place is.
+pub fn since_start(written: WrittenValue, origin: Origin) -> Frame {
+  frames.checked(written.frame - start_in(written.notation, origin))
 }
 
 // How many frames after the start a place is, if its text reads as `value` when counted from zero.
 // It's written from the rule, and shares nothing with the code.
-pub spec fn distance(text: Str, value: Value, origin: Origin) -> Int {
+pub spec fn distance(text: Str, value: WrittenValue, origin: Origin) -> Int {
   if values.is_written_as_timecode(text, value.rate) { return value.frame - origin.frame }
   if text.cut('@').0.has('+') { value.frame } else { value.frame - origin.number }
 }

@@ -3,13 +3,13 @@ import unicode { Align }
 import ./columns { Columns }
 import ./footage { Gauge }
 import ./instants { Instant }
-import ./places { Notation }
+import ./places
 import ./ranges { Conversion }
 import ./rates { Rate, WrittenRate }
 import ./shots { OutPoint, Shot }
 import ./starts { Origin, Start, ToStart }
 import ./sums { Operation }
-import ./values { Defaults, Value }
+import ./values { Defaults, Notation, Value }
 
 // The rate to convert to, and the start there, which is the same moment as the other start.
 pub data Target { rate: WrittenRate, start: ToStart }

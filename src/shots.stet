@@ -7,7 +7,7 @@ import ./places { distance }
 import ./ranges { Range }
 import ./rates { Rate, WrittenRate, has_two_numberings, is_same_speed }
 import ./starts { Origin, Start }
-import ./values { Defaults, Value }
+import ./values { Defaults, WrittenValue, is_written_as_timecode }
 
 // The range counts from the reel's start.
 pub data Shot { name: Text, range: Range }
@@ -148,18 +148,18 @@ fn parse_range(
   }
 
   // It's numbered as its timecodes are.
-  claim if succeeds and values.is_timecode(in_text, result.rate) {
+  claim if succeeds and is_written_as_timecode(in_text, result.rate) {
     result.rate == values.parse(in_text, defaults).rate
   }
 
-  claim if succeeds and values.is_timecode(out_text, result.rate) {
+  claim if succeeds and is_written_as_timecode(out_text, result.rate) {
     result.rate == values.parse(out_text, defaults).rate
   }
 
   // With no timecode, it's numbered as its in point is.
   claim if succeeds
-      and not values.is_timecode(in_text, result.rate)
-      and not values.is_timecode(out_text, result.rate) {
+      and not is_written_as_timecode(in_text, result.rate)
+      and not is_written_as_timecode(out_text, result.rate) {
     result.rate == values.parse(in_text, defaults).rate
   }
 
@@ -178,9 +178,7 @@ fn parse_range(
   second = parse_point(out_text, defaults)
   rate = shared_rate(first, second)
   origin = start.at(rate)
-  in_frame = places.since_start(first.value.frame, places.notation_of(in_text, rate), origin)
-  out_frame = places.since_start(second.value.frame, places.notation_of(out_text, rate), origin)
-  range_of(in_frame, out_frame, rate, out_point)
+  range_of(places.since_start(first, origin), places.since_start(second, origin), rate, out_point)
 }
 
 // The first frame after a shot that has this out point.
@@ -191,24 +189,21 @@ pub spec fn end_at(out_frame: Int, out_point: OutPoint) -> Int {
   }
 }
 
-data Point { value: Value, is_timecode: Bool }
-
-fn parse_point(text: Str, defaults: Defaults) -> Point {
-  value = values.parse(text, defaults) catch e { fail ShotError.bad_value("{text}: {e}") }
-  Point { value, is_timecode: values.is_timecode(text, value.rate) }
+fn parse_point(text: Str, defaults: Defaults) -> WrittenValue {
+  values.parse(text, defaults) catch e { fail ShotError.bad_value("{text}: {e}") }
 }
 
 // A shot is numbered as its timecodes are, so if it has two, they have to agree.
-fn shared_rate(first: Point, second: Point) -> Rate {
-  (in_rate, out_rate) = (first.value.rate, second.value.rate)
-  do_agree = if first.is_timecode and second.is_timecode {
+fn shared_rate(first: WrittenValue, second: WrittenValue) -> Rate {
+  (in_rate, out_rate) = (first.rate, second.rate)
+  do_agree = if first.notation is :timecode and second.notation is :timecode {
     in_rate == out_rate
   } else {
     in_rate.has_speed_of(out_rate)
   }
 
   if not do_agree { fail ShotError.different_rates(in_rate, out_rate) }
-  if second.is_timecode { out_rate } else { in_rate }
+  if second.notation is :timecode { out_rate } else { in_rate }
 }
 
 fn range_of(in_frame: Frame, out_frame: Frame, rate: Rate, out_point: OutPoint) -> Range {

@@ -7,9 +7,15 @@ import ./labels { Hour, Label, Sixtieth }
 import ./rates { Rate, WrittenRate, is_same_speed }
 import ./timecodes { Timecode }
 
-// A count of frames at a rate. `parse` counts from zero, as for a length, and `places.parse` counts
-// from a reel's start.
+// A count of frames at a rate. A length counts from zero, and a place from a reel's start.
 pub data Value { frame: Frame, rate: Rate }
+
+pub type Notation = timecode | number | footage
+
+// A value as someone wrote it. Its frame counts from its notation's zero, whatever the start.
+pub data WrittenValue { frame: Frame, rate: Rate, notation: Notation }
+
+pub fn WrittenValue.as_length(self) -> Value { Value { frame: @frame, rate: @rate } }
 
 // What a value's surroundings say about it.
 pub data Defaults {
@@ -33,7 +39,9 @@ pub ValueError is Shown {
   fn text(self) -> Text { @message }
 }
 
-pub fn parse(text: Str, defaults: Defaults) -> Value {
+pub fn parse(text: Str, defaults: Defaults) -> WrittenValue {
+  claim if succeeds { result.notation == notation_of(text, result.rate) }
+
   // A value runs at the speed after its @, and only otherwise at the default one.
   claim if succeeds {
     match text.cut('@').1 {
@@ -63,7 +71,7 @@ pub fn parse(text: Str, defaults: Defaults) -> Value {
   }
 
   // However a timecode is spelled, its label is one that its rate has, and it names that frame.
-  claim if succeeds and is_timecode(text, result.rate) {
+  claim if succeeds and result.notation is :timecode {
     body = with_separators(text.cut('@').0)
     day_at = body.find_in(signs) else body.size
     timecode = Timecode { day: parse_day(body[day_at..]), label: parse_label(body[..day_at]) }
@@ -72,24 +80,24 @@ pub fn parse(text: Str, defaults: Defaults) -> Value {
   }
 
   (body, written) = (text.cut('@').0, written_rate(text, defaults))
-  if is_timecode(text, written.rate) {
-    rate = timecode_rate(body, written)
-    frame = parse_timecode(with_separators(body), rate)
-
-    // A colon may be a slip for a semicolon, which would move it by 108 frames for each hour.
-    if defaults.is_among_drop_frame and written.is_bare() and not rate.is_drop_frame {
-      fail if body.has(':') { ValueError.unclear_numbering } else { ValueError.unclear_digits }
-    }
-
-    return Value { frame, rate }
+  notation = notation_of(text, written.rate)
+  rate = match notation {
+    :timecode => timecode_rate(body, written)
+    :number | :footage => written.resolve(defaults.is_among_drop_frame)
   }
 
-  rate = written.resolve(defaults.is_among_drop_frame)
-  if body.has('+') {
-    Value { frame: footage.frame_of(parse_footage(body), defaults.gauge), rate }
-  } else {
-    Value { frame: frames.checked(parse_signed(body)), rate }
+  frame = match notation {
+    :timecode => parse_timecode(with_separators(body), rate)
+    :number => frames.checked(parse_signed(body))
+    :footage => footage.frame_of(parse_footage(body), defaults.gauge)
   }
+
+  // A colon may be a slip for a semicolon, which would move it by 108 frames for each hour.
+  if defaults.is_among_drop_frame and written.is_bare() and not rate.is_drop_frame {
+    fail if body.has(':') { ValueError.unclear_numbering } else { ValueError.unclear_digits }
+  }
+
+  WrittenValue { frame, rate, notation }
 }
 
 fn written_rate(text: Str, defaults: Defaults) -> WrittenRate {
@@ -119,11 +127,15 @@ pub spec fn says_non_drop(text: Str, defaults: Defaults) -> Bool {
 
 const separators = ascii_set(":;")
 
-// Whether a value that runs at this rate is written as a timecode. Any @ in its text is ignored.
-pub fn is_timecode(text: Str, rate: Rate) -> Bool {
-  claim result == is_written_as_timecode(text, rate)
+// How a value that runs at this rate is written. Any @ in its text is ignored.
+pub fn notation_of(text: Str, rate: Rate) -> Notation {
+  claim (result is :timecode) == is_written_as_timecode(text, rate)
 
   body = text.cut('@').0
+  if is_timecode(body, rate) { :timecode } else if body.has('+') { :footage } else { :number }
+}
+
+fn is_timecode(body: Str, rate: Rate) -> Bool {
   if body.find_in(separators) is not none { return true }
   is_keypad_form(body) and (is_keypad_rate(rate) or body.starts_with("0") or body.ends_with("d"))
 }

@@ -95,8 +95,8 @@ test timecode {
 
 test "a value's own rate comes before the default" {
   defaults = Defaults { rate: rates.parse("25"), gauge: :mm16 }
-  expect parse("1+20", defaults) == Value { frame: 60, rate: Rate(25) }
-  expect parse("7@24", defaults) == Value { frame: 7, rate: Rate(24) }
+  expect parse("1+20", defaults) == WrittenValue { frame: 60, rate: Rate(25), notation: :footage }
+  expect parse("7@24", defaults) == WrittenValue { frame: 7, rate: Rate(24), notation: :number }
 }
 
 test "a skipped label is refused however it's written" {
@@ -157,12 +157,12 @@ test "what's in none of the notations is refused" {
 }
 
 fn expect_to_read_back(frame: Frame, rate: Rate, gauge: Gauge) {
-  for text in [
-    timecode_text(frame, rate),
-    number_text(frame, rate),
-    "{footage.footage_of(frame, gauge)}",
+  for (notation, text) in [
+    (Notation.timecode, timecode_text(frame, rate)),
+    (Notation.number, number_text(frame, rate)),
+    (:footage, "{footage.footage_of(frame, gauge)}"),
   ] {
-    expect parse("{text}@{rate}", Defaults { gauge }) == Value { frame, rate }
+    expect parse("{text}@{rate}", Defaults { gauge }) == WrittenValue { frame, rate, notation }
   }
 }
 

@@ -39,7 +39,8 @@ pub proof fn a_value_needs_no_colons(digits: Str, colons: Str, defaults: Default
   }
 
   claim if written_rate(digits, defaults) returns written {
-    is_timecode(digits, written.rate) and is_timecode(colons, written.rate)
+    notation_of(digits, written.rate) is :timecode
+      and notation_of(colons, written.rate) is :timecode
   }
 
   claim says_drop_frame(digits, defaults) == says_drop_frame(colons, defaults)
@@ -59,6 +60,6 @@ pub proof fn a_label_needs_no_colons(digits: Str, colons: Str) {
 // However many digits a film length has, it's never taken for a timecode.
 pub proof fn feet_are_never_a_timecode(text: Str, defaults: Defaults) {
   claim if parse_footage(text.cut('@').0) returns length and parse(text, defaults) returns value {
-    not is_timecode(text, value.rate) and value.frame == footage.frame_of(length, defaults.gauge)
+    value.notation is :footage and value.frame == footage.frame_of(length, defaults.gauge)
   }
 }

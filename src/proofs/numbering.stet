@@ -8,7 +8,7 @@ pub proof fn only_colons_at_a_bare_rate_are_refused(text: Str, given: Defaults) 
   spec among = Defaults { ..given, is_among_drop_frame: true }
 
   claim if parse(text, alone) returns value {
-    if is_timecode(text, value.rate)
+    if value.notation is :timecode
         and not value.rate.is_drop_frame
         and written_rate(text, given).is_bare() {
       parse(text, among) fails

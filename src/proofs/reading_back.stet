@@ -3,8 +3,7 @@ part of values
 
 pub proof fn a_frame_number_reads_back(frame: Frame, written: WrittenRate, gauge: Gauge) {
   claim parse(number_text(frame, written.rate), Defaults { rate: written, gauge })
-    == Value { frame, rate: written.rate }
-  claim not is_timecode(number_text(frame, written.rate), written.rate)
+    == WrittenValue { frame, rate: written.rate, notation: :number }
 
   number_reads_back(frame.abs(), 0)
   number_reads_back(frame.abs(), 9)
@@ -15,7 +14,7 @@ pub proof fn a_frame_number_reads_back(frame: Frame, written: WrittenRate, gauge
 
 pub proof fn footage_reads_back(frame: Frame, written: WrittenRate, gauge: Gauge) {
   claim parse(footage.footage_of(frame, gauge).text(), Defaults { rate: written, gauge })
-    == Value { frame, rate: written.rate }
+    == WrittenValue { frame, rate: written.rate, notation: :footage }
 
   length = footage.footage_of(frame, gauge)
   number_reads_back(length.feet, 0)
@@ -24,8 +23,7 @@ pub proof fn footage_reads_back(frame: Frame, written: WrittenRate, gauge: Gauge
 
 pub proof fn a_timecode_reads_back(frame: Frame, written: WrittenRate, gauge: Gauge) {
   claim parse(timecode_text(frame, written.rate), Defaults { rate: written, gauge })
-    == Value { frame, rate: written.rate }
-  claim is_timecode(timecode_text(frame, written.rate), written.rate)
+    == WrittenValue { frame, rate: written.rate, notation: :timecode }
 
   rate = written.rate
   Timecode { day, label } = timecodes.timecode_of(frame, rate)
@@ -34,7 +32,7 @@ pub proof fn a_timecode_reads_back(frame: Frame, written: WrittenRate, gauge: Ga
   (front, back) = (label_text(label, rate), day_text(day))
   text = timecode_text(frame, rate)
   prove text == front + back
-  prove is_timecode(text, rate)
+  prove notation_of(text, rate) is :timecode
   prove text.has(';') == rate.is_drop_frame
   prove (text.find_in(signs) else text.size) == front.size
 }

@@ -54,8 +54,8 @@ pub proof fn a_bare_to_follows_the_list(
 
 // Each of its timecodes has ndf, and so does its in point if it has none.
 spec fn is_written_non_drop(in_text: Str, out_text: Str, rate: Rate, given: Defaults) -> Bool {
-  (if values.is_timecode(out_text, rate) { values.says_non_drop(out_text, given) })
-    and if values.is_timecode(in_text, rate) or not values.is_timecode(out_text, rate) {
+  (if is_written_as_timecode(out_text, rate) { values.says_non_drop(out_text, given) })
+    and if is_written_as_timecode(in_text, rate) or not is_written_as_timecode(out_text, rate) {
       values.says_non_drop(in_text, given)
     }
 }
@@ -102,9 +102,9 @@ pub proof fn a_shot_moves_with_its_start(
 // A timecode is moved by writing another. A frame number or feet already move with the start.
 fn is_moved(text: Str, moved: Str, from: Origin, to: Origin, defaults: Defaults) -> Bool {
   before = values.parse(text, defaults) catch _ { return false }
-  if places.notation_of(text, before.rate) is not :timecode { return moved == text }
+  if before.notation is not :timecode { return moved == text }
   after = values.parse(moved, defaults) catch _ { return false }
-  places.notation_of(moved, after.rate) is :timecode
+  after.notation is :timecode
     and after.rate == before.rate
     and after.frame - before.frame == to.frame - from.frame
 }
@@ -121,7 +121,7 @@ proof fn a_point_moves_with_its_start(
       and values.parse(text, defaults) returns before {
     values.parse(moved, defaults) returns after
       and after.rate == before.rate
-      and values.is_timecode(moved, after.rate) == values.is_timecode(text, before.rate)
+      and after.notation == before.notation
       and distance(moved, after, to) == distance(text, before, from)
   }
 }
