@@ -11,7 +11,7 @@ import ./report { ShotLayout, Target }
 import ./shots
 import ./starts { FirstFrame, Start }
 import ./sums { Operation }
-import ./values { Defaults, Value }
+import ./values { Context, Defaults, Value }
 
 // Converts among timecodes, frame numbers and feet and frames.
 //
@@ -89,12 +89,12 @@ fn read_target(options: Options, start: Start) -> Target? {
   }
 }
 
-fn read_place(text: Str, defaults: Defaults, start: Start) -> Value {
-  places.parse(text, defaults, start) catch e { fail Failure.bad_value("{text}: {e}") }
+fn read_place(text: Str, context: Context, start: Start) -> Value {
+  places.parse(text, context, start) catch e { fail Failure.bad_value("{text}: {e}") }
 }
 
-fn read_length(text: Str, defaults: Defaults) -> Value {
-  values.parse(text, defaults).as_length() catch e { fail Failure.bad_value("{text}: {e}") }
+fn read_length(text: Str, context: Context) -> Value {
+  values.parse(text, context).as_length() catch e { fail Failure.bad_value("{text}: {e}") }
 }
 
 fn print(text: Str) {
@@ -103,7 +103,7 @@ fn print(text: Str) {
 
 fn convert(texts: [Text], defaults: Defaults, start: Start, target: Target?) {
   tables = texts.map(text => {
-    place = read_place(text, defaults, start)
+    place = read_place(text, Context { defaults }, start)
     report.value_table(place, start, target, defaults.gauge) catch e {
       fail Failure.bad_value("{text}: {e}")
     }
@@ -116,13 +116,13 @@ fn sum(
   first: Text,
   operation: Operation,
   others: [Text],
-  given: Defaults,
+  defaults: Defaults,
   start: Start,
   target: Target?,
 ) {
-  defaults = sums.defaults_for([first] + others, given)
-  place = read_place(first, defaults, start)
-  lengths = others.map(text => read_length(text, defaults))
+  context = sums.context_for([first] + others, defaults)
+  place = read_place(first, context, start)
+  lengths = others.map(text => read_length(text, context))
   sheet = report.sum_table(place, operation, lengths, start, target, defaults.gauge) catch e {
     fail Failure.bad_value("the total: {e}")
   }
@@ -131,16 +131,16 @@ fn sum(
 }
 
 // Reports every bad line. If there's one it prints no shots, since a part could pass for the whole.
-fn list_shots(file: cli.FileOrDash?, given: Defaults, layout: ShotLayout) {
+fn list_shots(file: cli.FileOrDash?, defaults: Defaults, layout: ShotLayout) {
   claim before print(_) { add_shot never failed }
   claim never uses Stdout except [print]
 
   list = io.reader_or_stdin(file?.path()).read_all() catch e { fail Failure.unreadable("{e}") }
   lines = shots.lines(list)
-  defaults = shots.defaults_for(lines, given)
+  context = shots.context_for(lines, defaults)
   var output = "", bad_lines = 0
   for index, line in lines {
-    add_shot(edit output, line, defaults, layout) catch e {
+    add_shot(edit output, line, context, layout) catch e {
       warn("line {index + 1}: {e}")
       bad_lines += 1
     }
@@ -150,20 +150,20 @@ fn list_shots(file: cli.FileOrDash?, given: Defaults, layout: ShotLayout) {
   print(output)
 }
 
-fn add_shot(edit output: Text, line: [u8], defaults: Defaults, layout: ShotLayout) {
+fn add_shot(edit output: Text, line: [u8], context: Context, layout: ShotLayout) {
   // A bad line is never taken for a good one, and a shot is never left out or written over.
   claim if succeeds {
-    shots.parse_line(line, defaults, layout.start, layout.out_point) returns parsed
+    shots.parse_line(line, context, layout.start, layout.out_point) returns parsed
       and match parsed {
         some(shot) => output.starts_with(old output)
-          and output.ends_with(report.shot_table(shot, defaults, layout))
+          and output.ends_with(report.shot_table(shot, context, layout))
         none => output == old output
       }
   }
 
-  shot = shots.parse_line(line, defaults, layout.start, layout.out_point) else return
+  shot = shots.parse_line(line, context, layout.start, layout.out_point) else return
   if not output.is_empty() { output.add("\n") }
-  output.add(report.shot_table(shot, defaults, layout))
+  output.add(report.shot_table(shot, context, layout))
 }
 
 fn run(options: Options) {

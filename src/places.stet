@@ -9,12 +9,12 @@ import ./instants { Instant }
 import ./ranges { is_where_it_lands }
 import ./rates { Rate, WrittenRate }
 import ./starts { Origin, Start }
-import ./values { Defaults, Notation, Value, WrittenValue }
+import ./values { Context, Defaults, Notation, Value, WrittenValue }
 
 // Reads a value as a place, with the start at the value's own rate and numbering.
-pub fn parse(text: Str, defaults: Defaults, start: Start) -> Value {
+pub fn parse(text: Str, context: Context, start: Start) -> Value {
   // The start changes nothing but the count, so it never makes a place drop-frame.
-  claim if values.parse(text, defaults) returns value
+  claim if values.parse(text, context) returns value
       and start.at(value.rate) returns origin
       and -max_frame <= distance(text, value, origin) <= max_frame {
     succeeds and result.rate == value.rate and result.frame == distance(text, value, origin)
@@ -22,7 +22,7 @@ pub fn parse(text: Str, defaults: Defaults, start: Start) -> Value {
     fails
   }
 
-  written = values.parse(text, defaults)
+  written = values.parse(text, context)
   Value { frame: since_start(written, start.at(written.rate)), rate: written.rate }
 }
 

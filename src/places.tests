@@ -5,7 +5,7 @@ import ./starts { StartError }
 // The place in each notation, on a reel that starts with frame 1001.
 fn spelled(written: Str, label: Str) -> Text {
   start = starts.parse(label, 1001)
-  place = parse(written, Defaults {}, start)
+  place = parse(written, Context {}, start)
   Notation.all.map(notation => text(place, notation, start.at(place.rate), :mm35)).join(" ")
 }
 
@@ -44,6 +44,6 @@ test "a place that's printed reads back, with its rate's name and its start's la
   place = Value { frame, rate }
   for notation in Notation.all {
     printed = text(place, notation, start.at(rate), gauge)
-    expect parse("{printed}@{rate}", Defaults { gauge }, start) == place
+    expect parse("{printed}@{rate}", Context { defaults: Defaults { gauge } }, start) == place
   }
 }

@@ -9,7 +9,7 @@ import ./rates { Rate, WrittenRate }
 import ./shots { OutPoint, Shot }
 import ./starts { Origin, Start, ToStart }
 import ./sums { Operation }
-import ./values { Defaults, Notation, Value }
+import ./values { Context, Notation, Value }
 
 // The rate to convert to, and the start there, which is the same moment as the other start.
 pub data Target { rate: WrittenRate, start: ToStart }
@@ -100,11 +100,11 @@ pub data ShotLayout {
 
 // Shows a shot's range, its length and its range with handles, and the same at the target rate if
 // there is one.
-pub fn shot_table(shot: Shot, defaults: Defaults, layout: ShotLayout) -> Text {
+pub fn shot_table(shot: Shot, context: Context, layout: ShotLayout) -> Text {
   own = columns.at_own_rate(shot.range, layout.handles, layout.out_point)
   var rows = range_rows(shot.name, own, layout.start.at(own.rate), layout), note = ""
   if layout.target is some(to) {
-    rate = shot.target_rate(to.rate, defaults)
+    rate = shot.target_rate(to.rate, context)
     (converted, conversion) = columns.at_rate(shot.range, layout.handles, layout.out_point, rate)
     rows.append(range_rows(shot.name, converted, to.start.at(own.rate, rate), layout))
     note = rounding_note(conversion)

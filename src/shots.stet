@@ -7,7 +7,7 @@ import ./places { distance }
 import ./ranges { Range }
 import ./rates { Rate, WrittenRate, has_two_numberings, is_same_speed }
 import ./starts { Origin, Start }
-import ./values { Defaults, WrittenValue, is_written_as_timecode }
+import ./values { Context, Defaults, WrittenValue, is_written_as_timecode }
 
 // The range counts from the reel's start.
 pub data Shot { name: Text, range: Range }
@@ -58,19 +58,19 @@ fn without_byte_order_marks(line: [u8]) -> [u8] {
   rest
 }
 
-// The defaults that each of a list's lines is read with.
-pub fn defaults_for(list: [List<u8>], given: Defaults) -> Defaults {
-  Defaults { ..given, is_among_drop_frame: list.any(line => has_drop_frame_point(line, given)) }
+// The context that each of a list's lines is read with.
+pub fn context_for(list: [List<u8>], defaults: Defaults) -> Context {
+  Context { defaults, is_among_drop_frame: list.any(line => has_drop_frame_point(line, defaults)) }
 }
 
-// The rate that --to means for a shot of a list that's read with these defaults.
-pub fn Shot.target_rate(self, to: WrittenRate, defaults: Defaults) -> Rate {
+// The rate that --to means for a shot of a list that's read in this context.
+pub fn Shot.target_rate(self, to: WrittenRate, context: Context) -> Rate {
   claim is_same_speed(result, to.rate)
   claim if not to.is_bare() { result == to.rate }
 
   // Among drop-frame values, a shot that could be drop-frame is, unless it was written with ndf.
   own = @range.rate
-  to.resolve(if own.can_be_drop_frame() { own.is_drop_frame } else { defaults.is_among_drop_frame })
+  to.resolve(if own.can_be_drop_frame() { own.is_drop_frame } else { context.is_among_drop_frame })
 }
 
 // The in and out points are the second and third words, even on a line that's bad.
@@ -93,12 +93,12 @@ fn words_before_comment(text: Str) -> List<Str> {
 }
 
 // Returns none for a line that's blank or only a comment.
-pub fn parse_line(line: [u8], defaults: Defaults, start: Start, out_point: OutPoint) -> Shot? {
+pub fn parse_line(line: [u8], context: Context, start: Start, out_point: OutPoint) -> Shot? {
   claim if succeeds and result is some(shot) {
     line.utf8() is some(text)
       and unicode.words(text) is [name, in_text, out_text, ..]
       and shot.name == name
-      and shot.range == parse_range(in_text, out_text, defaults, start, out_point)
+      and shot.range == parse_range(in_text, out_text, context, start, out_point)
   }
 
   // No word is ignored unless it's in a comment, and a comment is never read as a shot.
@@ -111,7 +111,7 @@ pub fn parse_line(line: [u8], defaults: Defaults, start: Start, out_point: OutPo
   // Three words that make a range are accepted.
   claim if line.utf8() is some(text) and unicode.words(text) is [name, in_text, out_text] {
     has_comment = name.starts_with("#") or in_text.starts_with("#") or out_text.starts_with("#")
-    if not has_comment and parse_range(in_text, out_text, defaults, start, out_point) returns _ {
+    if not has_comment and parse_range(in_text, out_text, context, start, out_point) returns _ {
       succeeds and result is not none
     }
   }
@@ -126,20 +126,20 @@ pub fn parse_line(line: [u8], defaults: Defaults, start: Start, out_point: OutPo
   if words.is_empty() { return none }
 
   [name, in_text, out_text] = words else fail ShotError.not_three_words
-  Shot { name, range: parse_range(in_text, out_text, defaults, start, out_point) }
+  Shot { name, range: parse_range(in_text, out_text, context, start, out_point) }
 }
 
 fn parse_range(
   in_text: Str,
   out_text: Str,
-  defaults: Defaults,
+  context: Context,
   start: Start,
   out_point: OutPoint,
 ) -> Range {
   // The range is the frames that were written, counted from one start that's numbered as the shot
   // is, and they're never taken to be at another speed.
   claim if succeeds {
-    (first, second) = (values.parse(in_text, defaults), values.parse(out_text, defaults))
+    (first, second) = (values.parse(in_text, context), values.parse(out_text, context))
     start.at(result.rate) returns origin
       and result.in_frame == distance(in_text, first, origin)
       and result.end == end_at(distance(out_text, second, origin), out_point)
@@ -149,24 +149,24 @@ fn parse_range(
 
   // It's numbered as its timecodes are.
   claim if succeeds and is_written_as_timecode(in_text, result.rate) {
-    result.rate == values.parse(in_text, defaults).rate
+    result.rate == values.parse(in_text, context).rate
   }
 
   claim if succeeds and is_written_as_timecode(out_text, result.rate) {
-    result.rate == values.parse(out_text, defaults).rate
+    result.rate == values.parse(out_text, context).rate
   }
 
   // With no timecode, it's numbered as its in point is.
   claim if succeeds
       and not is_written_as_timecode(in_text, result.rate)
       and not is_written_as_timecode(out_text, result.rate) {
-    result.rate == values.parse(in_text, defaults).rate
+    result.rate == values.parse(in_text, context).rate
   }
 
   // Two points at a rate that has the start, in order and with a frame or more to them, are
   // accepted.
-  claim if values.parse(in_text, defaults) returns first
-      and values.parse(out_text, defaults) returns second
+  claim if values.parse(in_text, context) returns first
+      and values.parse(out_text, context) returns second
       and first.rate == second.rate
       and start.at(first.rate) returns origin {
     begin = distance(in_text, first, origin)
@@ -174,8 +174,8 @@ fn parse_range(
     if -max_frame <= begin and 1 <= end - begin <= max_frame and end <= max_frame { succeeds }
   }
 
-  first = parse_point(in_text, defaults)
-  second = parse_point(out_text, defaults)
+  first = parse_point(in_text, context)
+  second = parse_point(out_text, context)
   rate = shared_rate(first, second)
   origin = start.at(rate)
   range_of(places.since_start(first, origin), places.since_start(second, origin), rate, out_point)
@@ -189,8 +189,8 @@ pub spec fn end_at(out_frame: Int, out_point: OutPoint) -> Int {
   }
 }
 
-fn parse_point(text: Str, defaults: Defaults) -> WrittenValue {
-  values.parse(text, defaults) catch e { fail ShotError.bad_value("{text}: {e}") }
+fn parse_point(text: Str, context: Context) -> WrittenValue {
+  values.parse(text, context) catch e { fail ShotError.bad_value("{text}: {e}") }
 }
 
 // A shot is numbered as its timecodes are, so if it has two, they have to agree.

@@ -1,6 +1,6 @@
 fn read(line: [u8], out_point: OutPoint = :exclusive) -> Text {
-  defaults = defaults_for([copy line], Defaults { rate: rates.parse("29.97") })
-  shot = parse_line(line, defaults, starts.parse("00:00:00:00", 0), out_point) else return "no shot"
+  context = context_for([copy line], Defaults { rate: rates.parse("29.97") })
+  shot = parse_line(line, context, starts.parse("00:00:00:00", 0), out_point) else return "no shot"
   "{shot.name} {shot.range.in_frame}..{shot.range.end} at {shot.range.rate}"
 }
 

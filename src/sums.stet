@@ -1,29 +1,37 @@
 // Adding and subtracting values, whose rates may differ.
 import ./instants { Instant }
 import ./rates { has_two_numberings }
-import ./values { Defaults, Value }
+import ./values { Context, Defaults, Value }
 
 pub table Operation | symbol: Str | sign: Int {
   add               | "+"         | 1
   subtract          | "-"         | -1
 }
 
-// The defaults that each of a sum's values is read with.
-pub fn defaults_for(texts: [Text], given: Defaults) -> Defaults {
-  Defaults { ..given, is_among_drop_frame: texts.any(text => values.says_drop_frame(text, given)) }
+// The context that each of a sum's values is read with.
+pub fn context_for(texts: [Text], defaults: Defaults) -> Context {
+  Context {
+    defaults,
+    is_among_drop_frame: texts.any(text => values.says_drop_frame(text, defaults)),
+  }
 }
 
 // If one of a sum's values is drop-frame, another is only non-drop if it was written with ndf.
-pub proof fn nothing_slips_into_non_drop(texts: [Text], given: Defaults, one: Size, other: Size) {
+pub proof fn nothing_slips_into_non_drop(
+  texts: [Text],
+  defaults: Defaults,
+  one: Size,
+  other: Size,
+) {
   require one < texts.size, other < texts.size
 
-  spec defaults = defaults_for(texts, given)
+  spec context = context_for(texts, defaults)
 
-  claim if values.parse(texts[one], defaults) returns first
+  claim if values.parse(texts[one], context) returns first
       and first.rate.is_drop_frame
-      and values.parse(texts[other], defaults) returns second
+      and values.parse(texts[other], context) returns second
       and has_two_numberings(second.rate) {
-    second.rate.is_drop_frame != values.says_non_drop(texts[other], given)
+    second.rate.is_drop_frame != values.says_non_drop(texts[other], defaults)
   }
 }
 

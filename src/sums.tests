@@ -2,7 +2,7 @@ import ./rates { rate_named }
 
 // The total of these values, as a frame at 48.
 fn total_at_48(operation: Operation, texts: Str) -> Int {
-  terms = texts.words().map(text => values.parse(text, Defaults {}).as_length())
+  terms = texts.words().map(text => values.parse(text, Context {}).as_length())
   landing = total(terms[0], operation, terms[1..]).land(rate_named("48"))
   expect landing.is_exact()
   landing.frame

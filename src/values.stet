@@ -17,10 +17,15 @@ pub data WrittenValue { frame: Frame, rate: Rate, notation: Notation }
 
 pub fn WrittenValue.as_length(self) -> Value { Value { frame: @frame, rate: @rate } }
 
-// What a value's surroundings say about it.
+// What --rate and --film say.
 pub data Defaults {
   rate: WrittenRate? = none,  // for a value that has none of its own
   gauge: Gauge = :mm35,
+}
+
+// What a value's surroundings say about it.
+pub data Context {
+  defaults: Defaults = Defaults {},
   is_among_drop_frame: Bool = false,  // its sum or its list has a drop-frame value
 }
 
@@ -39,14 +44,14 @@ pub ValueError is Shown {
   fn text(self) -> Text { @message }
 }
 
-pub fn parse(text: Str, defaults: Defaults) -> WrittenValue {
+pub fn parse(text: Str, context: Context) -> WrittenValue {
   claim if succeeds { result.notation == notation_of(text, result.rate) }
 
   // A value runs at the speed after its @, and only otherwise at the default one.
   claim if succeeds {
     match text.cut('@').1 {
       some(name) => is_same_speed(result.rate, rates.parse(name).rate)
-      none => defaults.rate is some(written) and is_same_speed(result.rate, written.rate)
+      none => context.defaults.rate is some(written) and is_same_speed(result.rate, written.rate)
     }
   }
 
@@ -55,18 +60,20 @@ pub fn parse(text: Str, defaults: Defaults) -> WrittenValue {
   claim if succeeds {
     given = match text.cut('@').1 {
       some(name) => some(rates.parse(name))
-      none => defaults.rate
+      none => context.defaults.rate
     }
 
     given is some(written)
       and result.rate.is_drop_frame
         == (written.rate.is_drop_frame
           or text.cut('@').0.has(';')
-          or (written.is_bare() and defaults.is_among_drop_frame))
+          or (written.is_bare() and context.is_among_drop_frame))
   }
 
   // A df or an ndf is never taken the other way.
-  claim if succeeds and written_rate(text, defaults) returns written and written.states_numbering {
+  claim if succeeds
+      and written_rate(text, context.defaults) returns written
+      and written.states_numbering {
     result.rate == written.rate
   }
 
@@ -79,21 +86,21 @@ pub fn parse(text: Str, defaults: Defaults) -> WrittenValue {
       and result.frame == timecodes.frame_of(timecode, result.rate)
   }
 
-  (body, written) = (text.cut('@').0, written_rate(text, defaults))
+  (body, written) = (text.cut('@').0, written_rate(text, context.defaults))
   notation = notation_of(text, written.rate)
   rate = match notation {
     :timecode => timecode_rate(body, written)
-    :number | :footage => written.resolve(defaults.is_among_drop_frame)
+    :number | :footage => written.resolve(context.is_among_drop_frame)
   }
 
   frame = match notation {
     :timecode => parse_timecode(with_separators(body), rate)
     :number => frames.checked(parse_signed(body))
-    :footage => footage.frame_of(parse_footage(body), defaults.gauge)
+    :footage => footage.frame_of(parse_footage(body), context.defaults.gauge)
   }
 
   // A colon may be a slip for a semicolon, which would move it by 108 frames for each hour.
-  if defaults.is_among_drop_frame and written.is_bare() and not rate.is_drop_frame {
+  if context.is_among_drop_frame and written.is_bare() and not rate.is_drop_frame {
     fail if body.has(':') { ValueError.unclear_numbering } else { ValueError.unclear_digits }
   }
 
@@ -108,9 +115,7 @@ fn written_rate(text: Str, defaults: Defaults) -> WrittenRate {
 // Whether a semicolon or df makes this value drop-frame. One that's bad in some other way still
 // counts, so that mending it doesn't bring more bad lines to light.
 pub fn says_drop_frame(text: Str, defaults: Defaults) -> Bool {
-  claim if parse(text, Defaults { ..defaults, is_among_drop_frame: false }) returns alone {
-    result == alone.rate.is_drop_frame
-  }
+  claim if parse(text, Context { defaults }) returns alone { result == alone.rate.is_drop_frame }
 
   written = written_rate(text, defaults) catch _ { return false }
   written.rate.is_drop_frame or (written.is_bare() and text.cut('@').0.has(';'))

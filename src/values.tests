@@ -3,7 +3,7 @@ import ./labels { LabelError }
 import ./rates { RateError, Term, rate_named }
 
 fn read(text: Str) -> Text {
-  value = parse(text, Defaults {})
+  value = parse(text, Context {})
   "{value.frame} at {value.rate}"
 }
 
@@ -78,7 +78,7 @@ test "eight digits are refused as they would be with colons" {
 }
 
 fn timecode(text: Str) -> Text {
-  value = parse(text, Defaults {})
+  value = parse(text, Context {})
   timecode_text(value.frame, value.rate)
 }
 
@@ -94,9 +94,9 @@ test timecode {
 }
 
 test "a value's own rate comes before the default" {
-  defaults = Defaults { rate: rates.parse("25"), gauge: :mm16 }
-  expect parse("1+20", defaults) == WrittenValue { frame: 60, rate: Rate(25), notation: :footage }
-  expect parse("7@24", defaults) == WrittenValue { frame: 7, rate: Rate(24), notation: :number }
+  context = Context { defaults: Defaults { rate: rates.parse("25"), gauge: :mm16 } }
+  expect parse("1+20", context) == WrittenValue { frame: 60, rate: Rate(25), notation: :footage }
+  expect parse("7@24", context) == WrittenValue { frame: 7, rate: Rate(24), notation: :number }
 }
 
 test "a skipped label is refused however it's written" {
@@ -162,7 +162,8 @@ fn expect_to_read_back(frame: Frame, rate: Rate, gauge: Gauge) {
     (Notation.number, number_text(frame, rate)),
     (:footage, "{footage.footage_of(frame, gauge)}"),
   ] {
-    expect parse("{text}@{rate}", Defaults { gauge }) == WrittenValue { frame, rate, notation }
+    expect parse("{text}@{rate}", Context { defaults: Defaults { gauge } })
+      == WrittenValue { frame, rate, notation }
   }
 }
 

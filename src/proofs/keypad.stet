@@ -24,26 +24,26 @@ pub spec fn is_with_colons(colons: [u8], digits: [u8]) -> Bool {
 
 // It has the same frame and rate, or both are refused. It also has the same say in how its shot,
 // its sum or its list is numbered.
-pub proof fn a_value_needs_no_colons(digits: Str, colons: Str, defaults: Defaults) {
+pub proof fn a_value_needs_no_colons(digits: Str, colons: Str, context: Context) {
   require is_eight_digits(digits.cut('@').0), is_with_colons(colons, digits)
 
   // Only above 120 frames a second do the digits have to begin with 0, or have a day.
-  require if written_rate(digits, defaults) returns written {
+  require if written_rate(digits, context.defaults) returns written {
     is_written_as_timecode(digits, written.rate)
   }
 
-  claim if parse(digits, defaults) returns value {
-    parse(colons, defaults) returns same and same == value
+  claim if parse(digits, context) returns value {
+    parse(colons, context) returns same and same == value
   } else {
-    parse(colons, defaults) fails
+    parse(colons, context) fails
   }
 
-  claim if written_rate(digits, defaults) returns written {
+  claim if written_rate(digits, context.defaults) returns written {
     notation_of(digits, written.rate) is :timecode
       and notation_of(colons, written.rate) is :timecode
   }
 
-  claim says_drop_frame(digits, defaults) == says_drop_frame(colons, defaults)
+  claim says_drop_frame(digits, context.defaults) == says_drop_frame(colons, context.defaults)
 }
 
 // A start can't be a frame number, so any eight digits in one mean what they do with their colons.
@@ -58,8 +58,8 @@ pub proof fn a_label_needs_no_colons(digits: Str, colons: Str) {
 }
 
 // However many digits a film length has, it's never taken for a timecode.
-pub proof fn feet_are_never_a_timecode(text: Str, defaults: Defaults) {
-  claim if parse_footage(text.cut('@').0) returns length and parse(text, defaults) returns value {
-    value.notation is :footage and value.frame == footage.frame_of(length, defaults.gauge)
+pub proof fn feet_are_never_a_timecode(text: Str, context: Context) {
+  claim if parse_footage(text.cut('@').0) returns length and parse(text, context) returns value {
+    value.notation is :footage and value.frame == footage.frame_of(length, context.defaults.gauge)
   }
 }

@@ -13,7 +13,11 @@ pub proof fn a_place_reads_back(
   claim if start.at(written.rate) returns origin
       and text(place, notation, origin, gauge) returns printed {
     values.notation_of(printed, written.rate) == notation
-      and parse(printed, Defaults { rate: written, gauge }, start) returns back
+      and parse(
+        printed,
+        Context { defaults: Defaults { rate: written, gauge } },
+        start,
+      ) returns back
       and back == place
   }
 

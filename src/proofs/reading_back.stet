@@ -2,8 +2,9 @@
 part of values
 
 pub proof fn a_frame_number_reads_back(frame: Frame, written: WrittenRate, gauge: Gauge) {
-  claim parse(number_text(frame, written.rate), Defaults { rate: written, gauge })
-    == WrittenValue { frame, rate: written.rate, notation: :number }
+  claim parse(number_text(frame, written.rate), Context {
+    defaults: Defaults { rate: written, gauge },
+  }) == WrittenValue { frame, rate: written.rate, notation: :number }
 
   number_reads_back(frame.abs(), 0)
   number_reads_back(frame.abs(), 9)
@@ -13,8 +14,9 @@ pub proof fn a_frame_number_reads_back(frame: Frame, written: WrittenRate, gauge
 }
 
 pub proof fn footage_reads_back(frame: Frame, written: WrittenRate, gauge: Gauge) {
-  claim parse(footage.footage_of(frame, gauge).text(), Defaults { rate: written, gauge })
-    == WrittenValue { frame, rate: written.rate, notation: :footage }
+  claim parse(footage.footage_of(frame, gauge).text(), Context {
+    defaults: Defaults { rate: written, gauge },
+  }) == WrittenValue { frame, rate: written.rate, notation: :footage }
 
   length = footage.footage_of(frame, gauge)
   number_reads_back(length.feet, 0)
@@ -22,8 +24,9 @@ pub proof fn footage_reads_back(frame: Frame, written: WrittenRate, gauge: Gauge
 }
 
 pub proof fn a_timecode_reads_back(frame: Frame, written: WrittenRate, gauge: Gauge) {
-  claim parse(timecode_text(frame, written.rate), Defaults { rate: written, gauge })
-    == WrittenValue { frame, rate: written.rate, notation: :timecode }
+  claim parse(timecode_text(frame, written.rate), Context {
+    defaults: Defaults { rate: written, gauge },
+  }) == WrittenValue { frame, rate: written.rate, notation: :timecode }
 
   rate = written.rate
   Timecode { day, label } = timecodes.timecode_of(frame, rate)

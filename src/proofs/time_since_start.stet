@@ -5,17 +5,17 @@ part of places
 // for the frame there is that far from the --to start, since it reads back.
 pub proof fn a_change_of_rate_keeps_the_time_since_the_start(
   given: Str,
-  defaults: Defaults,
+  context: Context,
   start: Start,
   to: Rate,
 ) {
-  claim if parse(given, defaults, start) returns place
+  claim if parse(given, context, start) returns place
       and Instant.of(place.frame, place.rate).land(to) returns landing {
-    value = values.parse(given, defaults)
+    value = values.parse(given, context)
     is_where_it_lands(landing, distance(given, value, start.at(value.rate)), value.rate, to)
   }
 
-  if parse(given, defaults, start) returns place { landing_is_exact(place, to) }
+  if parse(given, context, start) returns place { landing_is_exact(place, to) }
 }
 
 proof fn landing_is_exact(place: Value, to: Rate) {
