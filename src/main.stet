@@ -7,10 +7,11 @@ import system
 import ./footage { Gauge }
 import ./places
 import ./rates { WrittenRate }
-import ./report { ShotLayout, Target }
+import ./report { ShotLayout }
 import ./shots
 import ./starts { FirstFrame, Start }
 import ./sums { Operation }
+import ./targets { Target }
 import ./values { Context, Defaults, Value }
 
 // Converts among timecodes, frame numbers and feet and frames.
@@ -131,13 +132,27 @@ fn sum(
 }
 
 // Reports every bad line. If there's one it prints no shots, since a part could pass for the whole.
-fn list_shots(file: cli.FileOrDash?, defaults: Defaults, layout: ShotLayout) {
+fn list_shots(
+  file: cli.FileOrDash?,
+  options: ShotOptions,
+  defaults: Defaults,
+  start: Start,
+  target: Target?,
+) {
   claim before print(_) { add_shot never failed }
   claim never uses Stdout except [print]
 
   list = io.reader_or_stdin(file?.path()).read_all() catch e { fail Failure.unreadable("{e}") }
   lines = shots.lines(list)
   context = shots.context_for(lines, defaults)
+  layout = ShotLayout {
+    handles: options.handles,
+    out_point: if options.inclusive { :inclusive } else { :exclusive },
+    start,
+    target: target?.for_list(context),
+    gauge: defaults.gauge,
+  }
+
   var output = "", bad_lines = 0
   for index, line in lines {
     add_shot(edit output, line, context, layout) catch e {
@@ -155,15 +170,15 @@ fn add_shot(edit output: Text, line: [u8], context: Context, layout: ShotLayout)
   claim if succeeds {
     shots.parse_line(line, context, layout.start, layout.out_point) returns parsed
       and match parsed {
-        some(shot) => output.starts_with(old output)
-          and output.ends_with(report.shot_table(shot, context, layout))
+        some(shot) =>
+          output.starts_with(old output) and output.ends_with(report.shot_table(shot, layout))
         none => output == old output
       }
   }
 
   shot = shots.parse_line(line, context, layout.start, layout.out_point) else return
   if not output.is_empty() { output.add("\n") }
-  output.add(report.shot_table(shot, context, layout))
+  output.add(report.shot_table(shot, layout))
 }
 
 fn run(options: Options) {
@@ -174,13 +189,7 @@ fn run(options: Options) {
     :convert(texts) => convert(texts, defaults, start, target)
     :add(first, others) => sum(first, :add, others, defaults, start, target)
     :subtract(first, others) => sum(first, :subtract, others, defaults, start, target)
-    :shots(file, given) => list_shots(file, defaults, ShotLayout {
-      handles: given.handles,
-      out_point: if given.inclusive { :inclusive } else { :exclusive },
-      start,
-      target,
-      gauge: options.film,
-    })
+    :shots(file, given) => list_shots(file, given, defaults, start, target)
   }
 }
 

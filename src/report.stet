@@ -5,23 +5,19 @@ import ./footage { Gauge }
 import ./instants { Instant }
 import ./places
 import ./ranges { Conversion }
-import ./rates { Rate, WrittenRate }
+import ./rates { Rate }
 import ./shots { OutPoint, Shot }
-import ./starts { Origin, Start, ToStart }
+import ./starts { Origin, Start }
 import ./sums { Operation }
-import ./values { Context, Notation, Value }
-
-// The rate to convert to, and the start there, which is the same moment as the other start.
-pub data Target { rate: WrittenRate, start: ToStart }
+import ./targets { Target }
+import ./values { Notation, Value }
 
 // Shows one place in each notation, and where it lands at the target rate if there is one.
 pub fn value_table(place: Value, start: Start, target: Target?, gauge: Gauge) -> Text {
   var sheet = Sheet { gauge }
   sheet.add_value("value", place, start.at(place.rate))
   if target is some(to) {
-    rate = to.rate.resolve(place.rate.is_drop_frame)
-    instant = Instant.of(place.frame, place.rate)
-    sheet.add_landing("equals", instant, rate, to.start.at(place.rate, rate))
+    sheet.add_converted(Instant.of(place.frame, place.rate), place.rate, to)
   }
 
   sheet.text()
@@ -44,12 +40,8 @@ pub fn sum_table(
   for other in others { sheet.add_value(operation.symbol, other, Origin {}) }
 
   total = sums.total(first, operation, others)
-  sheet.add_landing("equals", total, first.rate, origin)
-  if target is some(to) {
-    rate = to.rate.resolve(first.rate.is_drop_frame)
-    sheet.add_landing("equals", total, rate, to.start.at(first.rate, rate))
-  }
-
+  sheet.add_landing(total, first.rate, origin)
+  if target is some(to) { sheet.add_converted(total, first.rate, to) }
   sheet.text()
 }
 
@@ -68,11 +60,11 @@ fn Sheet.add_value(edit self, title: Str, value: Value, origin: Origin) {
 }
 
 // Adds the frame that starts at this instant. If none does, it adds the frames on both sides.
-fn Sheet.add_landing(edit self, title: Str, instant: Instant, rate: Rate, origin: Origin) {
+fn Sheet.add_landing(edit self, instant: Instant, rate: Rate, origin: Origin) {
   landing = instant.land(rate)
   before = Value { frame: landing.frame, rate }
   if landing.is_exact() {
-    @add_value(title, before, origin)
+    @add_value("equals", before, origin)
     return
   }
 
@@ -82,6 +74,11 @@ fn Sheet.add_landing(edit self, title: Str, instant: Instant, rate: Rate, origin
   from = places.text(before, :number, origin, @gauge)
   to = places.text(after, :number, origin, @gauge)
   @notes.add("At {rate} it lands {landing.past()} of the way from frame {from} to {to}.\n")
+}
+
+// Adds where an instant that was shown at `from` lands at the target rate.
+fn Sheet.add_converted(edit self, instant: Instant, from: Rate, target: Target) {
+  @add_landing(instant, target.rate_for(from), target.origin_for(from))
 }
 
 fn Sheet.text(self) -> Text {
@@ -100,13 +97,13 @@ pub data ShotLayout {
 
 // Shows a shot's range, its length and its range with handles, and the same at the target rate if
 // there is one.
-pub fn shot_table(shot: Shot, context: Context, layout: ShotLayout) -> Text {
+pub fn shot_table(shot: Shot, layout: ShotLayout) -> Text {
   own = columns.at_own_rate(shot.range, layout.handles, layout.out_point)
   var rows = range_rows(shot.name, own, layout.start.at(own.rate), layout), note = ""
   if layout.target is some(to) {
-    rate = shot.target_rate(to.rate, context)
+    rate = to.rate_for(own.rate)
     (converted, conversion) = columns.at_rate(shot.range, layout.handles, layout.out_point, rate)
-    rows.append(range_rows(shot.name, converted, to.start.at(own.rate, rate), layout))
+    rows.append(range_rows(shot.name, converted, to.origin_for(own.rate), layout))
     note = rounding_note(conversion)
   }
 

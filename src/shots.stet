@@ -5,8 +5,9 @@ import unicode
 import ./frames { Frame, max_frame }
 import ./places { distance }
 import ./ranges { Range }
-import ./rates { Rate, WrittenRate, has_two_numberings, is_same_speed }
-import ./starts { Origin, Start }
+import ./rates { Rate, has_two_numberings, is_same_speed }
+import ./starts { Origin, Start, ToStart }
+import ./targets { Target }
 import ./values { Context, Defaults, WrittenValue, is_written_as_timecode }
 
 // The range counts from the reel's start.
@@ -61,16 +62,6 @@ fn without_byte_order_marks(line: [u8]) -> [u8] {
 // The context that each of a list's lines is read with.
 pub fn context_for(list: [List<u8>], defaults: Defaults) -> Context {
   Context { defaults, is_among_drop_frame: list.any(line => has_drop_frame_point(line, defaults)) }
-}
-
-// The rate that --to means for a shot of a list that's read in this context.
-pub fn Shot.target_rate(self, to: WrittenRate, context: Context) -> Rate {
-  claim is_same_speed(result, to.rate)
-  claim if not to.is_bare() { result == to.rate }
-
-  // Among drop-frame values, a shot that could be drop-frame is, unless it was written with ndf.
-  own = @range.rate
-  to.resolve(if own.can_be_drop_frame() { own.is_drop_frame } else { context.is_among_drop_frame })
 }
 
 // The in and out points are the second and third words, even on a line that's bad.

@@ -33,6 +33,7 @@ pub proof fn a_bare_to_follows_the_list(
   start: Start,
   out_point: OutPoint,
   to_text: Str,
+  to_start: ToStart,
   at: Size,
 ) {
   require at < list.size
@@ -42,10 +43,10 @@ pub proof fn a_bare_to_follows_the_list(
   claim if rates.parse(to_text) returns to
       and to.is_bare()
       and parse_line(list[at], context, start, out_point) returns some(shot) {
-    rate = shot.range.rate
+    (rate, target) = (shot.range.rate, Target { rate: to, start: to_start }.for_list(context))
     list[at].utf8() is some(text)
       and unicode.words(text) is [_, in_text, out_text, ..]
-      and shot.target_rate(to, context).is_drop_frame
+      and target.rate_for(rate).is_drop_frame
         == (context.is_among_drop_frame
           and not (has_two_numberings(rate)
             and is_written_non_drop(in_text, out_text, rate, defaults)))
