@@ -86,7 +86,7 @@ fn read_target(options: Options, start: Start) -> Target? {
   number = options.to_first_frame else start.number
   match options.to_start {
     some(text) => Target { rate, start: :given(read_start("--to-start", text, number)) }
-    none => Target { rate, start: :carried_over(Start { ..start, number }) }
+    none => Target { rate, start: :inherited(Start { ..start, number }) }
   }
 }
 

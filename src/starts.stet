@@ -19,8 +19,9 @@ pub data Start {
   number: FirstFrame,
 }
 
-// The start at the --to rate. Unless --to-start gives it, it's carried over from the other start.
-pub type ToStart = given(Start) | carried_over(Start)
+// The start at the --to rate. Unless --to-start gives it, it's the reel's own start, which has yet
+// to be carried over to that rate.
+pub type ToStart = given(Start) | inherited(Start)
 
 // A start at one rate: how many frames it is after 00:00:00:00, and the number that it goes by.
 // `Origin {}` is zero, which lengths count from.
@@ -76,18 +77,23 @@ fn Start.frame_at(self, rate: Rate) -> Frame {
 pub fn ToStart.at(self, from: Rate, to: Rate) -> Origin {
   match self {
     :given(start) => start.at(to)
-    :carried_over(start) => start.carried_over(from, to).at(to)
+    :inherited(start) => start.carry_over(from, to)
   }
 }
 
-// The start with its frames as the same part of a second at `to`, whatever its separators.
-fn Start.carried_over(self, from: Rate, to: Rate) -> Start {
+// The start at `to`, with its frames as the same part of a second there, whatever its separators.
+fn Start.carry_over(self, from: Rate, to: Rate) -> Origin {
+  timecode = @rescaled_timecode(from, to)
+  frame = timecodes.frame_of(timecode, to) catch e { fail StartError.unusable(@written, to, "{e}") }
+  Origin { frame, number: @number }
+}
+
+fn Start.rescaled_timecode(self, from: Rate, to: Rate) -> Timecode {
   Timecode { day, label } = timecodes.timecode_of(@at(from).frame, from)
   scaled = i128(label.frames) * labels.per_second(to)
   if scaled % labels.per_second(from) != 0 {
     fail StartError.unusable(@written, to, "it falls between two frames there, so give --to-start")
   }
 
-  carried = Label { ..label, frames: Size(scaled / labels.per_second(from)) }
-  Start { ..self, timecode: Timecode { day, label: carried }, needs_drop_frame: false }
+  Timecode { day, label: Label { ..label, frames: Size(scaled / labels.per_second(from)) } }
 }

@@ -63,7 +63,7 @@ test "a mistake in a start's clock comes before one in its frames or its day" {
 
 fn carried(text: Str, from: Str, to: Str) -> Text {
   rate = rate_named(to)
-  origin = ToStart.carried_over(parse(text, 0)).at(rate_named(from), rate)
+  origin = ToStart.inherited(parse(text, 0)).at(rate_named(from), rate)
   values.timecode_text(origin.frame, rate)
 }
 

@@ -3,14 +3,13 @@ part of starts
 
 // It's in the same second of the same day, and as far through it. So no timecode at --to slips.
 pub proof fn a_start_keeps_its_part_of_a_second(start: Start, from: Rate, to: Rate) {
-  claim if start.at(from) returns origin
-      and ToStart.carried_over(start).at(from, to) returns carried {
+  claim if start.at(from) returns origin and ToStart.inherited(start).at(from, to) returns carried {
     here = timecodes.timecode_of(origin.frame, from)
     there = timecodes.timecode_of(carried.frame, to)
     reads_as_same_time(here, from, there, to) and carried.number == origin.number
   }
 
-  if start.carried_over(from, to) returns carried and carried.timecode is some(timecode) {
+  if start.rescaled_timecode(from, to) returns timecode {
     timecodes.a_frame_gives_back_its_timecode(timecode, to)
   }
 }
@@ -20,7 +19,7 @@ pub proof fn a_start_carries_over_if_it_can(start: Start, from: Rate, there: Tim
   claim if start.at(from) returns origin
       and reads_as_same_time(timecodes.timecode_of(origin.frame, from), from, there, to)
       and timecodes.frame_of(there, to) returns frame {
-    ToStart.carried_over(start).at(from, to) returns carried and carried.frame == frame
+    ToStart.inherited(start).at(from, to) returns carried and carried.frame == frame
   }
 }
 
