@@ -1,6 +1,8 @@
 // Frame rates, kept as exact ratios.
 part proofs/lowest_terms
 
+import ./digits { is_digits }
+
 // Video and sound files store a rate's two terms in 32 bits each.
 pub type Term = Int where 1 <= it <= 0xffff_ffff
 
@@ -169,8 +171,4 @@ fn parse_term(text: Str) -> Term {
   if not is_digits(text) { fail RateError.malformed }
   number = text.parse_digits(10) else fail RateError.out_of_range
   Term.of(number) else fail RateError.out_of_range
-}
-
-pub fn is_digits(text: Str) -> Bool {
-  not text.is_empty() and text.bytes.all(byte => byte.is_digit())
 }

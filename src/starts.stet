@@ -1,7 +1,7 @@
 // The first frame of a reel, which places are counted from.
 must only panic explicitly
 
-part proofs/carrying_over
+part proofs/carrying_over, proofs/keypad_starts
 
 import ./frames { Frame, TooManyFrames, max_frame }
 import ./labels { Label }
@@ -46,11 +46,20 @@ pub fn parse(text: Str, number: FirstFrame) -> Start {
   }
 
   if text.has('@') { fail StartError.has_rate }
-  timecode = values.parse_without_rate(text) catch ValueError.malformed {
-    fail StartError.not_a_timecode
-  }
-
+  timecode = parse_timecode(text) catch ValueError.malformed { fail StartError.not_a_timecode }
   Start { written: text, timecode, needs_drop_frame: text.has(';'), number }
+}
+
+// Returns none if the frames or the day are too many to count, since only a rate may refuse those.
+fn parse_timecode(text: Str) -> Timecode? {
+  fields = values.fields_of(text)
+
+  // A bad clock or a malformed day is wrong at every rate, so a mistake in the frames can't hide
+  // it.
+  _ = fields.whole_second()
+  _ = fields.days() catch TooManyFrames(_) {}
+
+  fields.timecode() catch TooManyFrames(_) { none }
 }
 
 pub fn Start.at(self, rate: Rate) -> Origin {

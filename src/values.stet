@@ -1,6 +1,7 @@
 // The ways that people write a frame: 01:02:03;04, 01020304, 1001 or 90+08, and a rate after an @.
 part proofs/keypad, proofs/numbering, proofs/reading_back
 
+import ./digits { is_digits }
 import ./footage { Footage, Gauge }
 import ./frames { Frame, TooManyFrames }
 import ./labels { Hour, Label, Sixtieth }
@@ -79,9 +80,7 @@ pub fn parse(text: Str, context: Context) -> WrittenValue {
 
   // However a timecode is spelled, its label is one that its rate has, and it names that frame.
   claim if succeeds and result.notation is :timecode {
-    body = with_separators(text.cut('@').0)
-    day_at = body.find_in(signs) else body.size
-    timecode = Timecode { day: parse_day(body[day_at..]), label: parse_label(body[..day_at]) }
+    timecode = fields_of(text.cut('@').0).timecode()
     labels.exists(timecode.label, result.rate)
       and result.frame == timecodes.frame_of(timecode, result.rate)
   }
@@ -94,7 +93,7 @@ pub fn parse(text: Str, context: Context) -> WrittenValue {
   }
 
   frame = match notation {
-    :timecode => parse_timecode(with_separators(body), rate)
+    :timecode => timecodes.frame_of(fields_of(body).timecode(), rate)
     :number => frames.checked(parse_signed(body))
     :footage => footage.frame_of(parse_footage(body), context.defaults.gauge)
   }
@@ -142,7 +141,7 @@ pub fn notation_of(text: Str, rate: Rate) -> Notation {
 
 fn is_timecode(body: Str, rate: Rate) -> Bool {
   if body.find_in(separators) is not none { return true }
-  is_keypad_form(body) and (is_keypad_rate(rate) or body.starts_with("0") or body.ends_with("d"))
+  is_keypad_form(body) and (is_keypad_rate(rate) or body.starts_with("0") or has_day(body))
 }
 
 // Whether any eight digits are a timecode. At a faster rate, 11520000 is a count of sound samples.
@@ -152,9 +151,19 @@ fn is_keypad_rate(rate: Rate) -> Bool { rate.numerator <= 120 * rate.denominator
 fn is_keypad_form(text: Str) -> Bool {
   claim result == is_eight_digits(text)
 
-  day_at = text.find_in(signs) else text.size
-  day_at == 8 and rates.is_digits(text[..day_at]) and (day_at == text.size or text.ends_with("d"))
+  (label, day) = cut_day(text)
+  label.size == 8 and is_digits(label) and (day.is_empty() or day.ends_with("d"))
 }
+
+const signs = ascii_set("+-")
+
+// Cuts a timecode into its label and its day, such as +1d, which is empty if it has none.
+fn cut_day(text: Str) -> (Str, Str) {
+  day_at = text.find_in(signs) else text.size
+  (text[..day_at], text[day_at..])
+}
+
+fn has_day(text: Str) -> Bool { not cut_day(text).1.is_empty() }
 
 // Puts in the colons that a timecode was typed without.
 fn with_separators(text: Str) -> Text {
@@ -196,39 +205,35 @@ fn day_text(day: Int) -> Text {
   if day > 0 { "+{day}d" } else if day < 0 { "{day}d" } else { "" }
 }
 
-const signs = ascii_set("+-")
+// A timecode's fields, before they're judged. `clock` is all those that come before the frames.
+pub type Fields { clock: List<Int>, frames: Text, day: Text }
 
-fn parse_timecode(text: Str, rate: Rate) -> Frame {
-  day_at = text.find_in(signs) else text.size
-  label = parse_label(text[..day_at])
-  day = parse_day(text[day_at..])
-  timecodes.frame_of(Timecode { day, label }, rate)
-}
-
-// Reads a timecode that has no rate yet. It returns none if its frames or its day are too many to
-// count, since only a rate can refuse those. It can't be a frame number, so any eight digits will
-// do.
-pub fn parse_without_rate(typed: Str) -> Timecode? {
+pub fn fields_of(typed: Str) -> Fields {
   text = with_separators(typed)
-  day_at = text.find_in(signs) else text.size
-  (clock, some(last)) =
-    text[..day_at].replace(";", ":").cut_last(':') else fail ValueError.malformed
-  whole_second = parse_label("{clock}:0")
-  frame = Size.of(parse_count(last)) catch TooManyFrames(_) { none }
-  day = parse_day(text[day_at..]) catch TooManyFrames(_) { return none }
-  Timecode { day, label: Label { ..whole_second, frames: try frame } }
+  (label, day) = cut_day(text)
+  parts = label.split_in(separators).list()
+  last = parts.size - 1
+  Fields { clock: parts[..last].map(part => parse_count(part)), frames: parts[last], day }
 }
 
-fn parse_label(text: Str) -> Label {
-  fields = text.split_in(separators).map(field => parse_count(field))
-  [hours, minutes, seconds, frame] = fields else fail ValueError.malformed
+pub fn Fields.timecode(self) -> Timecode {
+  count = parse_count(@frames)
+  label = Label { ..@whole_second(), frames: Size.of(count) else fail TooManyFrames {} }
+  Timecode { day: @days(), label }
+}
+
+// The first label of the timecode's second.
+pub fn Fields.whole_second(self) -> Label {
+  [hours, minutes, seconds] = @clock else fail ValueError.malformed
   Label {
     hours: Hour.of(hours) else fail ValueError.bad_hours,
     minutes: Sixtieth.of(minutes) else fail ValueError.bad_minutes,
     seconds: Sixtieth.of(seconds) else fail ValueError.bad_seconds,
-    frames: Size.of(frame) else fail TooManyFrames {},
+    frames: 0,
   }
 }
+
+pub fn Fields.days(self) -> Int { parse_day(@day) }
 
 fn parse_day(suffix: Str) -> Int {
   if suffix.is_empty() { return 0 }
@@ -252,6 +257,6 @@ fn parse_signed(text: Str) -> Int {
 fn parse_count(text: Str) -> Int {
   claim if succeeds { result >= 0 and result == value_of_digits(text, 10) }
 
-  if not rates.is_digits(text) { fail ValueError.malformed }
+  if not is_digits(text) { fail ValueError.malformed }
   text.parse_digits(10) else fail TooManyFrames {}
 }

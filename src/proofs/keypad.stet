@@ -46,17 +46,6 @@ pub proof fn a_value_needs_no_colons(digits: Str, colons: Str, context: Context)
   claim says_drop_frame(digits, context.defaults) == says_drop_frame(colons, context.defaults)
 }
 
-// A start can't be a frame number, so any eight digits in one mean what they do with their colons.
-pub proof fn a_label_needs_no_colons(digits: Str, colons: Str) {
-  require is_eight_digits(digits), is_with_colons(colons, digits)
-
-  claim if parse_without_rate(digits) returns timecode {
-    parse_without_rate(colons) returns same and same == timecode
-  } else {
-    parse_without_rate(colons) fails
-  }
-}
-
 // However many digits a film length has, it's never taken for a timecode.
 pub proof fn feet_are_never_a_timecode(text: Str, context: Context) {
   claim if parse_footage(text.cut('@').0) returns length and parse(text, context) returns value {

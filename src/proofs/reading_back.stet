@@ -37,12 +37,12 @@ pub proof fn a_timecode_reads_back(frame: Frame, written: WrittenRate, gauge: Ga
   prove text == front + back
   prove notation_of(text, rate) is :timecode
   prove text.has(';') == rate.is_drop_frame
-  prove (text.find_in(signs) else text.size) == front.size
+  prove cut_day(text) == (front, back)
 }
 
 proof fn a_label_reads_back(label: Label, rate: Rate) {
   spec text = label_text(label, rate)
-  claim parse_label(text) == label
+  claim fields_of(text).timecode() == Timecode { day: 0, label }
   claim every byte in text { byte is '0'..='9' | ':' | ';' }
   claim text.has(':') and text.has(';') == rate.is_drop_frame
 
