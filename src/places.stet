@@ -6,10 +6,11 @@ part proofs/places_read_back, proofs/time_since_start
 import ./footage { Gauge }
 import ./frames { Frame, max_frame }
 import ./instants { Instant }
+import ./printing
 import ./ranges { is_where_it_lands }
 import ./rates { Rate, WrittenRate }
 import ./starts { Origin, Start }
-import ./values { Context, Defaults, Notation, Value, WrittenValue }
+import ./values { Context, Notation, Value, WrittenValue }
 
 // Reads a value as a place, with the start at the value's own rate and numbering.
 pub fn parse(text: Str, context: Context, start: Start) -> Value {
@@ -48,8 +49,8 @@ pub fn text(place: Value, notation: Notation, origin: Origin, gauge: Gauge) -> T
 
   written = frames.checked(place.frame + start_in(notation, origin))
   match notation {
-    :timecode => values.timecode_text(written, place.rate)
-    :number => values.number_text(written, place.rate)
+    :timecode => printing.timecode_text(written, place.rate)
+    :number => printing.number_text(written, place.rate)
     :footage => "{footage.footage_of(written, gauge)}"
   }
 }

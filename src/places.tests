@@ -1,6 +1,7 @@
 import ./frames { TooManyFrames, max_frame }
 import ./rates { rate_named }
 import ./starts { StartError }
+import ./values { Defaults }
 
 // The place in each notation, on a reel that starts with frame 1001.
 fn spelled(written: Str, label: Str) -> Text {
@@ -40,7 +41,7 @@ test "a place that's printed reads back, with its rate's name and its start's la
   gauge: Gauge,
 ) {
   rate = rate_named(each("24", "12.5", "29.97ndf", "29.97df", "119.88df", "48000"))
-  start = starts.parse(values.timecode_text(start_frame, rate), number)
+  start = starts.parse(printing.timecode_text(start_frame, rate), number)
   place = Value { frame, rate }
   for notation in Notation.all {
     printed = text(place, notation, start.at(rate), gauge)

@@ -1,3 +1,4 @@
+import ./printing
 import ./rates { rate_named }
 
 fn frame(text: Str, rate: Str) -> Int { parse(text, 0).at(rate_named(rate)).frame }
@@ -64,7 +65,7 @@ test "a mistake in a start's clock comes before one in its frames or its day" {
 fn carried(text: Str, from: Str, to: Str) -> Text {
   rate = rate_named(to)
   origin = ToStart.inherited(parse(text, 0)).at(rate_named(from), rate)
-  values.timecode_text(origin.frame, rate)
+  printing.timecode_text(origin.frame, rate)
 }
 
 test carried {

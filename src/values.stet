@@ -1,5 +1,5 @@
 // The ways that people write a frame: 01:02:03;04, 01020304, 1001 or 90+08, and a rate after an @.
-part proofs/keypad, proofs/numbering, proofs/reading_back
+part proofs/keypad, proofs/numbering
 
 import ./digits { is_digits }
 import ./footage { Footage, Gauge }
@@ -129,7 +129,7 @@ pub spec fn says_non_drop(text: Str, defaults: Defaults) -> Bool {
   }
 }
 
-const separators = ascii_set(":;")
+pub const separators = ascii_set(":;")
 
 // How a value that runs at this rate is written. Any @ in its text is ignored.
 pub fn notation_of(text: Str, rate: Rate) -> Notation {
@@ -145,7 +145,7 @@ fn is_timecode(body: Str, rate: Rate) -> Bool {
 }
 
 // Whether any eight digits are a timecode. At a faster rate, 11520000 is a count of sound samples.
-fn is_keypad_rate(rate: Rate) -> Bool { rate.numerator <= 120 * rate.denominator }
+pub fn is_keypad_rate(rate: Rate) -> Bool { rate.numerator <= 120 * rate.denominator }
 
 // Eight digits and then at most a day, as in 01000405 or 00000100+1d. Feet never end with a d.
 fn is_keypad_form(text: Str) -> Bool {
@@ -158,7 +158,7 @@ fn is_keypad_form(text: Str) -> Bool {
 const signs = ascii_set("+-")
 
 // Cuts a timecode into its label and its day, such as +1d, which is empty if it has none.
-fn cut_day(text: Str) -> (Str, Str) {
+pub fn cut_day(text: Str) -> (Str, Str) {
   day_at = text.find_in(signs) else text.size
   (text[..day_at], text[day_at..])
 }
@@ -179,30 +179,6 @@ fn timecode_rate(text: Str, written: WrittenRate) -> Rate {
   if not text.has(';') or written.rate.is_drop_frame { return written.rate }
   if written.states_numbering { fail ValueError.not_drop_frame }
   written.rate.with_drop_frame()
-}
-
-// A frame number that would be read as a timecode gets a ninth digit, as in 010000000.
-pub fn number_text(frame: Frame, rate: Rate) -> Text {
-  has_eight_digits = 10_000_000 <= frame <= 99_999_999
-  if has_eight_digits and is_keypad_rate(rate) { frame.zero_pad(9) } else { "{frame}" }
-}
-
-// The frame's label, and after it the day unless that's the first, as in 00:00:01:00+1d.
-pub fn timecode_text(frame: Frame, rate: Rate) -> Text {
-  Timecode { day, label } = timecodes.timecode_of(frame, rate)
-  label_text(label, rate) + day_text(day)
-}
-
-fn label_text(label: Label, rate: Rate) -> Text {
-  clock = "{label.hours.zero_pad(2)}:{label.minutes.zero_pad(2)}:{label.seconds.zero_pad(2)}"
-  separator = if rate.is_drop_frame { ";" } else { ":" }
-  "{clock}{separator}{label.frames.zero_pad(frame_digits(rate))}"
-}
-
-fn frame_digits(rate: Rate) -> Int { max("{labels.per_second(rate) - 1}".size, 2) }
-
-fn day_text(day: Int) -> Text {
-  if day > 0 { "+{day}d" } else if day < 0 { "{day}d" } else { "" }
 }
 
 // A timecode's fields, before they're judged. `clock` is all those that come before the frames.
@@ -235,7 +211,7 @@ pub fn Fields.whole_second(self) -> Label {
 
 pub fn Fields.days(self) -> Int { parse_day(@day) }
 
-fn parse_day(suffix: Str) -> Int {
+pub fn parse_day(suffix: Str) -> Int {
   if suffix.is_empty() { return 0 }
   number = suffix.strip_suffix("d") else fail ValueError.malformed
   if number.strip_prefix("+") is some(digits) { parse_count(digits) } else { parse_signed(number) }

@@ -1,6 +1,7 @@
 import ./footage { PastEndOfFoot }
 import ./labels { LabelError }
-import ./rates { RateError, Term, rate_named }
+import ./printing
+import ./rates { RateError, rate_named }
 
 fn read(text: Str) -> Text {
   value = parse(text, Context {})
@@ -48,20 +49,15 @@ test "other numbers, feet and rates aren't timecodes" {
 test "at up to 120 frames a second, a frame number of eight digits has a 0 before it" {
   number = each(10_000_000, 10_080_000, 23_595_923, 24_000_000, 99_999_999)
   rate = each("2/3", "24", "119.88df", "120")
-  expect number_text(number, rate_named(rate)) == "0{number}"
+  expect printing.number_text(number, rate_named(rate)) == "0{number}"
   expect read("0{number}@{rate}") == "{number} at {rate}"
 }
 
 test "above 120 frames a second, eight digits that don't begin with 0 are a frame number" {
   number = each(10_000_000, 10_080_000, 23_595_923, 24_000_000, 99_999_999)
   rate = each("120001/1000", "121", "48000")
-  expect number_text(number, rate_named(rate)) == "{number}"
+  expect printing.number_text(number, rate_named(rate)) == "{number}"
   expect read("{number}@{rate}") == "{number} at {rate}"
-}
-
-test "no other frame number is printed with a 0 before it" {
-  number = each(0, 9_999_999, 100_000_000, -1_000_000, -10_000_000, -99_999_999)
-  expect number_text(number, Rate(24)) == "{number}"
 }
 
 test "eight digits are refused as they would be with colons" {
@@ -75,22 +71,6 @@ test "eight digits are refused as they would be with colons" {
   body = each("0000100+1d", "000000100+1d", "-00000100+1d", "00000100-1", "00000100+d", "00000100d")
   expect read("{body}@24") fails ValueError.malformed
   expect read(each("0100040x@24", "0é00405@24", "01000405:00@24")) fails ValueError.malformed
-}
-
-fn timecode(text: Str) -> Text {
-  value = parse(text, Context {})
-  timecode_text(value.frame, value.rate)
-}
-
-test timecode {
-  "1799@29.97df"    => "00:00:59;29"
-  "1800@29.97df"    => "00:01:00;02"
-  "2589408@29.97df" => "00:00:00;00+1d"
-  "-1@29.97df"      => "23:59:59;29-1d"
-  "5@1"             => "00:00:05:00"
-  "5@100"           => "00:00:00:05"
-  "5@120"           => "00:00:00:005"
-  "48001@48000"     => "00:00:01:00001"
 }
 
 test "a value's own rate comes before the default" {
@@ -154,30 +134,6 @@ test "what's in none of the notations is refused" {
   expect read(
     each("-0:0:1:0@24", "0:0:1:0+1@24", "0:0:1:0+-1d@24", "0:0:1:0+d@24")
   ) fails ValueError.malformed
-}
-
-fn expect_to_read_back(frame: Frame, rate: Rate, gauge: Gauge) {
-  for (notation, text) in [
-    (Notation.timecode, timecode_text(frame, rate)),
-    (Notation.number, number_text(frame, rate)),
-    (:footage, "{footage.footage_of(frame, gauge)}"),
-  ] {
-    expect parse("{text}@{rate}", Context { defaults: Defaults { gauge } })
-      == WrittenValue { frame, rate, notation }
-  }
-}
-
-test "whatever is printed reads back, at any rate" (
-  frame: Frame,
-  numerator: Term,
-  denominator: Term,
-  gauge: Gauge,
-) {
-  expect_to_read_back(frame, rate_named("{numerator}/{denominator}"), gauge)
-}
-
-test "whatever is printed reads back, in drop-frame" (frame: Frame, gauge: Gauge) {
-  expect_to_read_back(frame, rate_named(each("29.97df", "59.94df", "119.88df")), gauge)
 }
 
 // Each _ is the start of a number.

@@ -13,20 +13,16 @@ pub proof fn a_place_reads_back(
   claim if start.at(written.rate) returns origin
       and text(place, notation, origin, gauge) returns printed {
     values.notation_of(printed, written.rate) == notation
-      and parse(
-        printed,
-        Context { defaults: Defaults { rate: written, gauge } },
-        start,
-      ) returns back
+      and parse(printed, printing.on_its_own(written, gauge), start) returns back
       and back == place
   }
 
   if start.at(written.rate) returns origin
       and frames.checked(frame + start_in(notation, origin)) returns count {
     match notation {
-      :timecode => values.a_timecode_reads_back(count, written, gauge)
-      :number => values.a_frame_number_reads_back(count, written, gauge)
-      :footage => values.footage_reads_back(count, written, gauge)
+      :timecode => printing.a_timecode_reads_back(count, written, gauge)
+      :number => printing.a_frame_number_reads_back(count, written, gauge)
+      :footage => printing.footage_reads_back(count, written, gauge)
     }
   }
 }

@@ -1,10 +1,15 @@
 // Why what's printed reads back as the same frame.
-part of values
+part of printing
+
+// The context of a value that's given alone, with this --rate and this film.
+pub spec fn on_its_own(rate: WrittenRate, gauge: Gauge) -> Context {
+  Context { defaults: Defaults { rate, gauge } }
+}
 
 pub proof fn a_frame_number_reads_back(frame: Frame, written: WrittenRate, gauge: Gauge) {
-  claim parse(number_text(frame, written.rate), Context {
-    defaults: Defaults { rate: written, gauge },
-  }) == WrittenValue { frame, rate: written.rate, notation: :number }
+  claim values.parse(number_text(frame, written.rate), on_its_own(written, gauge))
+    == WrittenValue { frame, rate: written.rate, notation: :number }
+  claim notation_of(number_text(frame, written.rate), written.rate) is :number
 
   number_reads_back(frame.abs(), 0)
   number_reads_back(frame.abs(), 9)
@@ -14,9 +19,8 @@ pub proof fn a_frame_number_reads_back(frame: Frame, written: WrittenRate, gauge
 }
 
 pub proof fn footage_reads_back(frame: Frame, written: WrittenRate, gauge: Gauge) {
-  claim parse(footage.footage_of(frame, gauge).text(), Context {
-    defaults: Defaults { rate: written, gauge },
-  }) == WrittenValue { frame, rate: written.rate, notation: :footage }
+  claim values.parse(footage.footage_of(frame, gauge).text(), on_its_own(written, gauge))
+    == WrittenValue { frame, rate: written.rate, notation: :footage }
 
   length = footage.footage_of(frame, gauge)
   number_reads_back(length.feet, 0)
@@ -24,9 +28,9 @@ pub proof fn footage_reads_back(frame: Frame, written: WrittenRate, gauge: Gauge
 }
 
 pub proof fn a_timecode_reads_back(frame: Frame, written: WrittenRate, gauge: Gauge) {
-  claim parse(timecode_text(frame, written.rate), Context {
-    defaults: Defaults { rate: written, gauge },
-  }) == WrittenValue { frame, rate: written.rate, notation: :timecode }
+  claim values.parse(timecode_text(frame, written.rate), on_its_own(written, gauge))
+    == WrittenValue { frame, rate: written.rate, notation: :timecode }
+  claim notation_of(timecode_text(frame, written.rate), written.rate) is :timecode
 
   rate = written.rate
   Timecode { day, label } = timecodes.timecode_of(frame, rate)
@@ -37,7 +41,7 @@ pub proof fn a_timecode_reads_back(frame: Frame, written: WrittenRate, gauge: Ga
   prove text == front + back
   prove notation_of(text, rate) is :timecode
   prove text.has(';') == rate.is_drop_frame
-  prove cut_day(text) == (front, back)
+  prove values.cut_day(text) == (front, back)
 }
 
 proof fn a_label_reads_back(label: Label, rate: Rate) {
@@ -58,7 +62,7 @@ proof fn a_label_reads_back(label: Label, rate: Rate) {
 proof fn splits_into_fields(text: Str, a: Str, b: Str, c: Str, d: Str) {
   require is_number(a), is_number(b), is_number(c), is_number(d)
   require text == a + ":" + b + ":" + c + ":" + d or text == a + ":" + b + ":" + c + ";" + d
-  claim text.split_in(separators) == [a, b, c, d]
+  claim text.split_in(values.separators) == [a, b, c, d]
 }
 
 spec fn is_number(field: [u8]) -> Bool {
@@ -67,7 +71,7 @@ spec fn is_number(field: [u8]) -> Bool {
 
 proof fn a_day_reads_back(day: Frame) {
   spec text = day_text(day)
-  claim parse_day(text) == day
+  claim values.parse_day(text) == day
   claim text.is_empty() or text[0] is '+' | '-'
   claim every byte in text { byte is '0'..='9' | '+' | '-' | 'd' }
 
