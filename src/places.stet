@@ -6,11 +6,12 @@ part proofs/places_read_back, proofs/time_since_start
 import ./footage { Gauge }
 import ./frames { Frame, max_frame }
 import ./instants { Instant }
+import ./notations { Notation }
 import ./printing
 import ./ranges { is_where_it_lands }
 import ./rates { Rate, WrittenRate }
 import ./starts { Origin, Start }
-import ./values { Context, Notation, Value, WrittenValue }
+import ./values { Context, Value, WrittenValue }
 
 // Reads a value as a place, with the start at the value's own rate and numbering.
 pub fn parse(text: Str, context: Context, start: Start) -> Value {
@@ -35,7 +36,7 @@ pub fn since_start(written: WrittenValue, origin: Origin) -> Frame {
 // How many frames after the start a place is, if its text reads as `value` when counted from zero.
 // It's written from the rule, and shares nothing with the code.
 pub spec fn distance(text: Str, value: WrittenValue, origin: Origin) -> Int {
-  if values.is_written_as_timecode(text, value.rate) { return value.frame - origin.frame }
+  if notations.is_written_as_timecode(text, value.rate) { return value.frame - origin.frame }
   if text.cut('@').0.has('+') { value.frame } else { value.frame - origin.number }
 }
 

@@ -4,14 +4,15 @@ part proofs/reading_back
 import ./footage { Gauge }
 import ./frames { Frame }
 import ./labels { Label }
+import ./notations { fields_of, notation_of }
 import ./rates { Rate, WrittenRate }
 import ./timecodes { Timecode }
-import ./values { Context, Defaults, WrittenValue, fields_of, notation_of }
+import ./values { Context, Defaults, WrittenValue }
 
 // A frame number that would be read as a timecode gets a ninth digit, as in 010000000.
 pub fn number_text(frame: Frame, rate: Rate) -> Text {
   has_eight_digits = 10_000_000 <= frame <= 99_999_999
-  if has_eight_digits and values.is_keypad_rate(rate) { frame.zero_pad(9) } else { "{frame}" }
+  if has_eight_digits and notations.is_keypad_rate(rate) { frame.zero_pad(9) } else { "{frame}" }
 }
 
 // The frame's label, and after it the day unless that's the first, as in 00:00:01:00+1d.

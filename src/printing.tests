@@ -1,4 +1,4 @@
-import ./values { Notation }
+import ./notations { Notation }
 import ./rates { Term, rate_named }
 
 fn timecode(text: Str) -> Text {

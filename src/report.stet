@@ -3,6 +3,7 @@ import unicode { Align }
 import ./columns { Columns }
 import ./footage { Gauge }
 import ./instants { Instant }
+import ./notations { Notation }
 import ./places
 import ./ranges { Conversion }
 import ./rates { Rate }
@@ -10,7 +11,7 @@ import ./shots { OutPoint, Shot }
 import ./starts { Origin, Start }
 import ./sums { Operation }
 import ./targets { Target }
-import ./values { Notation, Value }
+import ./values { Value }
 
 // Shows one place in each notation, and where it lands at the target rate if there is one.
 pub fn value_table(place: Value, start: Start, target: Target?, gauge: Gauge) -> Text {

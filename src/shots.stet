@@ -3,12 +3,13 @@ part proofs/shot_lists
 
 import unicode
 import ./frames { Frame, max_frame }
+import ./notations { is_written_as_timecode }
 import ./places { distance }
 import ./ranges { Range }
 import ./rates { Rate, has_two_numberings, is_same_speed }
 import ./starts { Origin, Start, ToStart }
 import ./targets { Target }
-import ./values { Context, Defaults, WrittenValue, is_written_as_timecode }
+import ./values { Context, Defaults, WrittenValue }
 
 // The range counts from the reel's start.
 pub data Shot { name: Text, range: Range }

@@ -5,6 +5,7 @@ part proofs/carrying_over, proofs/keypad_starts
 
 import ./frames { Frame, TooManyFrames, max_frame }
 import ./labels { Label }
+import ./notations { NotationError }
 import ./rates { Rate }
 import ./timecodes { Timecode }
 import ./values { ValueError }
@@ -46,13 +47,13 @@ pub fn parse(text: Str, number: FirstFrame) -> Start {
   }
 
   if text.has('@') { fail StartError.has_rate }
-  timecode = parse_timecode(text) catch ValueError.malformed { fail StartError.not_a_timecode }
+  timecode = parse_timecode(text) catch NotationError.malformed { fail StartError.not_a_timecode }
   Start { written: text, timecode, needs_drop_frame: text.has(';'), number }
 }
 
 // Returns none if the frames or the day are too many to count, since only a rate may refuse those.
 fn parse_timecode(text: Str) -> Timecode? {
-  fields = values.fields_of(text)
+  fields = notations.fields_of(text)
 
   // A bad clock or a malformed day is wrong at every rate, so a mistake in the frames can't hide
   // it.

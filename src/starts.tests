@@ -22,18 +22,18 @@ test "a start has to be a timecode with no rate" {
   text = each("", "x", "1001", "90+08", "1:2:3", "1:2:3:", "1:2:3:4:5", "-1:0:0:0", "1:0:0:0+1")
   expect parse(text, 0) fails StartError.not_a_timecode
   expect parse(each("01:00:00:00@24", "01:00:00:00@"), 0) fails StartError.has_rate
-  expect parse("24:00:00:00", 0) fails ValueError.bad_hours
-  expect parse("00:60:00:00", 0) fails ValueError.bad_minutes
-  expect parse("00:00:60:00", 0) fails ValueError.bad_seconds
+  expect parse("24:00:00:00", 0) fails NotationError.bad_hours
+  expect parse("00:60:00:00", 0) fails NotationError.bad_minutes
+  expect parse("00:00:60:00", 0) fails NotationError.bad_seconds
 }
 
 test "a start without colons has to have eight digits, and fields that are in range" {
   text = each("1000000", "001000000", "-01000000", "01000000+08", "25000000+08", "01000000+d")
   expect parse(text, 0) fails StartError.not_a_timecode
   expect parse("01000000@24", 0) fails StartError.has_rate
-  expect parse("24000000", 0) fails ValueError.bad_hours
-  expect parse("00600000", 0) fails ValueError.bad_minutes
-  expect parse("00006000", 0) fails ValueError.bad_seconds
+  expect parse("24000000", 0) fails NotationError.bad_hours
+  expect parse("00600000", 0) fails NotationError.bad_minutes
+  expect parse("00006000", 0) fails NotationError.bad_seconds
 }
 
 test "a start is refused at a rate that doesn't have it" {
@@ -58,7 +58,7 @@ test "frames or days that are too many to count are only refused at a rate" {
 }
 
 test "a mistake in a start's clock comes before one in its frames or its day" {
-  expect parse("25:0:0:{each("x", huge, "0+d", "0+{huge}d")}", 0) fails ValueError.bad_hours
+  expect parse("25:0:0:{each("x", huge, "0+d", "0+{huge}d")}", 0) fails NotationError.bad_hours
   expect parse(each("{huge}:0:0:x", "0:{huge}:0"), 0) fails TooManyFrames {}
 }
 

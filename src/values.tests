@@ -1,5 +1,6 @@
 import ./footage { PastEndOfFoot }
 import ./labels { LabelError }
+import ./notations { NotationError }
 import ./printing
 import ./rates { RateError, rate_named }
 
@@ -62,15 +63,15 @@ test "above 120 frames a second, eight digits that don't begin with 0 are a fram
 
 test "eight digits are refused as they would be with colons" {
   expect read("01000405") fails ValueError.no_rate
-  expect read(each("24000000@24", "24000000+0d@24", "99999999@120")) fails ValueError.bad_hours
-  expect read("00600000@24") fails ValueError.bad_minutes
-  expect read("00006000@24") fails ValueError.bad_seconds
+  expect read(each("24000000@24", "24000000+0d@24", "99999999@120")) fails NotationError.bad_hours
+  expect read("00600000@24") fails NotationError.bad_minutes
+  expect read("00006000@24") fails NotationError.bad_seconds
   expect read("00000024@24") fails LabelError.past_last_frame(_)
   expect read(each("01010000@29.97df", "00010003-1d@59.94df")) fails LabelError.skipped(_)
-  expect read("00000000+9223372036854775807d@24") fails TooManyFrames {}
+  expect read("00000000+9223372036854775807d@24") fails frames.TooManyFrames {}
   body = each("0000100+1d", "000000100+1d", "-00000100+1d", "00000100-1", "00000100+d", "00000100d")
-  expect read("{body}@24") fails ValueError.malformed
-  expect read(each("0100040x@24", "0é00405@24", "01000405:00@24")) fails ValueError.malformed
+  expect read("{body}@24") fails NotationError.malformed
+  expect read(each("0100040x@24", "0é00405@24", "01000405:00@24")) fails NotationError.malformed
 }
 
 test "a value's own rate comes before the default" {
@@ -108,32 +109,36 @@ test "of the labels around each minute's start, just the skipped ones are refuse
 
 test "each other mistake is refused with its reason" {
   expect read("1001") fails ValueError.no_rate
-  expect read("24:00:00:00@24") fails ValueError.bad_hours
-  expect read("00:60:00:00@24") fails ValueError.bad_minutes
-  expect read("00:00:60:00@24") fails ValueError.bad_seconds
+  expect read("24:00:00:00@24") fails NotationError.bad_hours
+  expect read("00:60:00:00@24") fails NotationError.bad_minutes
+  expect read("00:00:60:00@24") fails NotationError.bad_seconds
   expect read("00:00:00:24@24") fails LabelError.past_last_frame(_)
   expect read("00:00:00;00@29.97ndf") fails ValueError.not_drop_frame
   expect read("00:00:00;00@24") fails RateError.no_drop_frame
   expect read("1+16@24") fails PastEndOfFoot { .. }
-  expect read(each("1000000000000000001@24", "99999999999999999999@24")) fails TooManyFrames {}
-  expect read("00:00:00:00+9223372036854775807d@24") fails TooManyFrames {}
-  expect read("00:00:00:9223372036854775807@24") fails TooManyFrames {}
+  expect read(
+    each("1000000000000000001@24", "99999999999999999999@24")
+  ) fails frames.TooManyFrames {}
+  expect read("00:00:00:00+9223372036854775807d@24") fails frames.TooManyFrames {}
+  expect read("00:00:00:9223372036854775807@24") fails frames.TooManyFrames {}
 }
 
 test "of a timecode's mistakes, a field that can't be read comes first, and its day comes last" {
   huge = "99999999999999999999"
-  expect read("25:0:0:x@24") fails ValueError.malformed
-  expect read(each("25:0:0:{huge}@24", "0:{huge}@24", "{huge}:0:0:x@24")) fails TooManyFrames {}
-  expect read(each("25:0:0:{frames.max_frame}@24", "25:0:0:0+d@24")) fails ValueError.bad_hours
-  expect read("0:0:0:{frames.max_frame}+d@24") fails TooManyFrames {}
+  expect read("25:0:0:x@24") fails NotationError.malformed
+  expect read(
+    each("25:0:0:{huge}@24", "0:{huge}@24", "{huge}:0:0:x@24")
+  ) fails frames.TooManyFrames {}
+  expect read(each("25:0:0:{frames.max_frame}@24", "25:0:0:0+d@24")) fails NotationError.bad_hours
+  expect read("0:0:0:{frames.max_frame}+d@24") fails frames.TooManyFrames {}
 }
 
 test "what's in none of the notations is refused" {
   body = each("", "x", "1.5", "+5", "5+", "--5", "1+2+3", "1+-2", "1:2:3", "1:2:3:4:5", "1::3:4")
-  expect read("{body}@24") fails ValueError.malformed
+  expect read("{body}@24") fails NotationError.malformed
   expect read(
     each("-0:0:1:0@24", "0:0:1:0+1@24", "0:0:1:0+-1d@24", "0:0:1:0+d@24")
-  ) fails ValueError.malformed
+  ) fails NotationError.malformed
 }
 
 // Each _ is the start of a number.

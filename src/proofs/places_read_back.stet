@@ -12,7 +12,7 @@ pub proof fn a_place_reads_back(
 
   claim if start.at(written.rate) returns origin
       and text(place, notation, origin, gauge) returns printed {
-    values.notation_of(printed, written.rate) == notation
+    notations.notation_of(printed, written.rate) == notation
       and parse(printed, printing.on_its_own(written, gauge), start) returns back
       and back == place
   }

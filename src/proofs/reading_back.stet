@@ -41,7 +41,7 @@ pub proof fn a_timecode_reads_back(frame: Frame, written: WrittenRate, gauge: Ga
   prove text == front + back
   prove notation_of(text, rate) is :timecode
   prove text.has(';') == rate.is_drop_frame
-  prove values.cut_day(text) == (front, back)
+  prove notations.cut_day(text) == (front, back)
 }
 
 proof fn a_label_reads_back(label: Label, rate: Rate) {
@@ -62,7 +62,7 @@ proof fn a_label_reads_back(label: Label, rate: Rate) {
 proof fn splits_into_fields(text: Str, a: Str, b: Str, c: Str, d: Str) {
   require is_number(a), is_number(b), is_number(c), is_number(d)
   require text == a + ":" + b + ":" + c + ":" + d or text == a + ":" + b + ":" + c + ";" + d
-  claim text.split_in(values.separators) == [a, b, c, d]
+  claim text.split_in(notations.separators) == [a, b, c, d]
 }
 
 spec fn is_number(field: [u8]) -> Bool {
@@ -71,7 +71,7 @@ spec fn is_number(field: [u8]) -> Bool {
 
 proof fn a_day_reads_back(day: Frame) {
   spec text = day_text(day)
-  claim values.parse_day(text) == day
+  claim notations.parse_day(text) == day
   claim text.is_empty() or text[0] is '+' | '-'
   claim every byte in text { byte is '0'..='9' | '+' | '-' | 'd' }
 
