@@ -4,6 +4,7 @@ must only panic explicitly
 import cli
 import io
 import system
+import ./contexts { Context, Defaults }
 import ./footage { Gauge }
 import ./places
 import ./rates { WrittenRate }
@@ -12,7 +13,7 @@ import ./shots
 import ./starts { FirstFrame, Start }
 import ./sums { Operation }
 import ./targets { Target }
-import ./values { Context, Defaults, Value }
+import ./values { Value }
 
 // Converts among timecodes, frame numbers and feet and frames.
 //

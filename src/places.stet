@@ -3,6 +3,7 @@ must only panic explicitly
 
 part proofs/places_read_back, proofs/time_since_start
 
+import ./contexts { Context }
 import ./footage { Gauge }
 import ./frames { Frame, max_frame }
 import ./instants { Instant }
@@ -11,7 +12,7 @@ import ./printing
 import ./ranges { is_where_it_lands }
 import ./rates { Rate, WrittenRate }
 import ./starts { Origin, Start }
-import ./values { Context, Value, WrittenValue }
+import ./values { Value, WrittenValue }
 
 // Reads a value as a place, with the start at the value's own rate and numbering.
 pub fn parse(text: Str, context: Context, start: Start) -> Value {

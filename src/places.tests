@@ -1,7 +1,7 @@
+import ./contexts { Defaults }
 import ./frames { TooManyFrames, max_frame }
 import ./rates { rate_named }
 import ./starts { StartError }
-import ./values { Defaults }
 
 // The place in each notation, on a reel that starts with frame 1001.
 fn spelled(written: Str, label: Str) -> Text {

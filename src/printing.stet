@@ -1,13 +1,14 @@
 // How a frame is printed as a number or as a timecode, so that it reads back as the same frame.
 part proofs/reading_back
 
+import ./contexts { Context, Defaults }
 import ./footage { Gauge }
 import ./frames { Frame }
 import ./labels { Label }
 import ./notations { fields_of, notation_of }
 import ./rates { Rate, WrittenRate }
 import ./timecodes { Timecode }
-import ./values { Context, Defaults, WrittenValue }
+import ./values { WrittenValue }
 
 // A frame number that would be read as a timecode gets a ninth digit, as in 010000000.
 pub fn number_text(frame: Frame, rate: Rate) -> Text {

@@ -2,6 +2,7 @@
 part proofs/shot_lists
 
 import unicode
+import ./contexts { Context, Defaults }
 import ./frames { Frame, max_frame }
 import ./notations { is_written_as_timecode }
 import ./places { distance }
@@ -9,7 +10,7 @@ import ./ranges { Range }
 import ./rates { Rate, has_two_numberings, is_same_speed }
 import ./starts { Origin, Start, ToStart }
 import ./targets { Target }
-import ./values { Context, Defaults, WrittenValue }
+import ./values { WrittenValue }
 
 // The range counts from the reel's start.
 pub data Shot { name: Text, range: Range }
@@ -70,8 +71,8 @@ fn has_drop_frame_point(line: [u8], defaults: Defaults) -> Bool {
   text = line.utf8() else return false
   match words_before_comment(text) {
     [_, in_text, out_text, ..] =>
-      values.says_drop_frame(in_text, defaults) or values.says_drop_frame(out_text, defaults)
-    [_, in_text] => values.says_drop_frame(in_text, defaults)
+      contexts.says_drop_frame(in_text, defaults) or contexts.says_drop_frame(out_text, defaults)
+    [_, in_text] => contexts.says_drop_frame(in_text, defaults)
     else => false
   }
 }

@@ -3,12 +3,12 @@ must only panic explicitly
 
 part proofs/carrying_over, proofs/keypad_starts
 
+import ./contexts { ContextError }
 import ./frames { Frame, TooManyFrames, max_frame }
 import ./labels { Label }
 import ./notations { NotationError }
 import ./rates { Rate }
 import ./timecodes { Timecode }
-import ./values { ValueError }
 
 pub type FirstFrame = Int where 0 <= it <= max_frame
 
@@ -79,7 +79,7 @@ pub fn Start.at(self, rate: Rate) -> Origin {
 }
 
 fn Start.frame_at(self, rate: Rate) -> Frame {
-  if @needs_drop_frame and not rate.is_drop_frame { fail ValueError.not_drop_frame }
+  if @needs_drop_frame and not rate.is_drop_frame { fail ContextError.not_drop_frame }
   timecodes.frame_of(@timecode else fail TooManyFrames {}, rate)
 }
 

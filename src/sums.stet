@@ -1,7 +1,8 @@
 // Adding and subtracting values, whose rates may differ.
+import ./contexts { Context, Defaults }
 import ./instants { Instant }
 import ./rates { has_two_numberings }
-import ./values { Context, Defaults, Value }
+import ./values { Value }
 
 pub table Operation | symbol: Str | sign: Int {
   add               | "+"         | 1
@@ -12,7 +13,7 @@ pub table Operation | symbol: Str | sign: Int {
 pub fn context_for(texts: [Text], defaults: Defaults) -> Context {
   Context {
     defaults,
-    is_among_drop_frame: texts.any(text => values.says_drop_frame(text, defaults)),
+    is_among_drop_frame: texts.any(text => contexts.says_drop_frame(text, defaults)),
   }
 }
 
@@ -31,7 +32,7 @@ pub proof fn nothing_slips_into_non_drop(
       and first.rate.is_drop_frame
       and values.parse(texts[other], context) returns second
       and has_two_numberings(second.rate) {
-    second.rate.is_drop_frame != values.says_non_drop(texts[other], defaults)
+    second.rate.is_drop_frame != contexts.says_non_drop(texts[other], defaults)
   }
 }
 

@@ -1,9 +1,9 @@
 // What --to and its options mean for each place, total or shot that's converted.
 must only panic explicitly
 
+import ./contexts { Context }
 import ./rates { Rate, WrittenRate, is_same_speed }
 import ./starts { Origin, ToStart }
-import ./values { Context }
 
 // The rate to convert to, and the start there, which is the same moment as the other start.
 pub data Target { rate: WrittenRate, start: ToStart, is_for_drop_frame_list: Bool = false }

@@ -1,4 +1,6 @@
+import ./contexts { ContextError }
 import ./footage { PastEndOfFoot }
+import ./frames { TooManyFrames }
 import ./labels { LabelError }
 import ./notations { NotationError }
 import ./printing
@@ -62,13 +64,13 @@ test "above 120 frames a second, eight digits that don't begin with 0 are a fram
 }
 
 test "eight digits are refused as they would be with colons" {
-  expect read("01000405") fails ValueError.no_rate
+  expect read("01000405") fails ContextError.no_rate
   expect read(each("24000000@24", "24000000+0d@24", "99999999@120")) fails NotationError.bad_hours
   expect read("00600000@24") fails NotationError.bad_minutes
   expect read("00006000@24") fails NotationError.bad_seconds
   expect read("00000024@24") fails LabelError.past_last_frame(_)
   expect read(each("01010000@29.97df", "00010003-1d@59.94df")) fails LabelError.skipped(_)
-  expect read("00000000+9223372036854775807d@24") fails frames.TooManyFrames {}
+  expect read("00000000+9223372036854775807d@24") fails TooManyFrames {}
   body = each("0000100+1d", "000000100+1d", "-00000100+1d", "00000100-1", "00000100+d", "00000100d")
   expect read("{body}@24") fails NotationError.malformed
   expect read(each("0100040x@24", "0é00405@24", "01000405:00@24")) fails NotationError.malformed
@@ -108,29 +110,25 @@ test "of the labels around each minute's start, just the skipped ones are refuse
 }
 
 test "each other mistake is refused with its reason" {
-  expect read("1001") fails ValueError.no_rate
+  expect read("1001") fails ContextError.no_rate
   expect read("24:00:00:00@24") fails NotationError.bad_hours
   expect read("00:60:00:00@24") fails NotationError.bad_minutes
   expect read("00:00:60:00@24") fails NotationError.bad_seconds
   expect read("00:00:00:24@24") fails LabelError.past_last_frame(_)
-  expect read("00:00:00;00@29.97ndf") fails ValueError.not_drop_frame
+  expect read("00:00:00;00@29.97ndf") fails ContextError.not_drop_frame
   expect read("00:00:00;00@24") fails RateError.no_drop_frame
   expect read("1+16@24") fails PastEndOfFoot { .. }
-  expect read(
-    each("1000000000000000001@24", "99999999999999999999@24")
-  ) fails frames.TooManyFrames {}
-  expect read("00:00:00:00+9223372036854775807d@24") fails frames.TooManyFrames {}
-  expect read("00:00:00:9223372036854775807@24") fails frames.TooManyFrames {}
+  expect read(each("1000000000000000001@24", "99999999999999999999@24")) fails TooManyFrames {}
+  expect read("00:00:00:00+9223372036854775807d@24") fails TooManyFrames {}
+  expect read("00:00:00:9223372036854775807@24") fails TooManyFrames {}
 }
 
 test "of a timecode's mistakes, a field that can't be read comes first, and its day comes last" {
   huge = "99999999999999999999"
   expect read("25:0:0:x@24") fails NotationError.malformed
-  expect read(
-    each("25:0:0:{huge}@24", "0:{huge}@24", "{huge}:0:0:x@24")
-  ) fails frames.TooManyFrames {}
+  expect read(each("25:0:0:{huge}@24", "0:{huge}@24", "{huge}:0:0:x@24")) fails TooManyFrames {}
   expect read(each("25:0:0:{frames.max_frame}@24", "25:0:0:0+d@24")) fails NotationError.bad_hours
-  expect read("0:0:0:{frames.max_frame}+d@24") fails frames.TooManyFrames {}
+  expect read("0:0:0:{frames.max_frame}+d@24") fails TooManyFrames {}
 }
 
 test "what's in none of the notations is refused" {

@@ -55,9 +55,9 @@ pub proof fn a_bare_to_follows_the_list(
 
 // Each of its timecodes has ndf, and so does its in point if it has none.
 spec fn is_written_non_drop(in_text: Str, out_text: Str, rate: Rate, defaults: Defaults) -> Bool {
-  (if is_written_as_timecode(out_text, rate) { values.says_non_drop(out_text, defaults) })
+  (if is_written_as_timecode(out_text, rate) { contexts.says_non_drop(out_text, defaults) })
     and if is_written_as_timecode(in_text, rate) or not is_written_as_timecode(out_text, rate) {
-      values.says_non_drop(in_text, defaults)
+      contexts.says_non_drop(in_text, defaults)
     }
 }
 
