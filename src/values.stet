@@ -48,6 +48,11 @@ pub fn parse(text: Str, context: Context) -> WrittenValue {
     result.rate.is_drop_frame == says_drop_frame(text, context.defaults)
   }
 
+  // Among drop-frame values, only ndf leaves one non-drop at a speed that has drop-frame.
+  claim if succeeds and context.is_among_drop_frame and rates.has_two_numberings(result.rate) {
+    result.rate.is_drop_frame != contexts.says_non_drop(text, context.defaults)
+  }
+
   // A df or an ndf is never taken the other way.
   claim if succeeds
       and written_rate(text, context.defaults) returns written
