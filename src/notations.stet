@@ -72,7 +72,7 @@ pub type Fields { clock: List<Int>, frames: Text, day: Text }
 pub fn fields_of(typed: Str) -> Fields {
   text = with_separators(typed)
   (label, day) = cut_day(text)
-  parts = label.split_in(separators).list()
+  parts = label.split_in(separators)
   last = parts.size - 1
   Fields { clock: parts[..last].map(part => parse_count(part)), frames: parts[last], day }
 }

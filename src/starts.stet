@@ -55,8 +55,7 @@ pub fn parse(text: Str, number: FirstFrame) -> Start {
 fn parse_timecode(text: Str) -> Timecode? {
   fields = notations.fields_of(text)
 
-  // A bad clock or a malformed day is wrong at every rate, so a mistake in the frames can't hide
-  // it.
+  // A bad clock or a malformed day is wrong at every rate, so it's looked for before the frames.
   _ = fields.whole_second()
   _ = fields.days() catch TooManyFrames(_) {}
 
