@@ -7,8 +7,8 @@
    never printed, and no other label is skipped.
 3. Nothing drifts. Rates, sums and conversions are exact, and a moment that lands between two
    frames is shown as that, and not rounded to one of them.
-4. A shot always gets all of its spare frames, at both ends. Converting it to another rate loses none
-   of it, and adds less than a frame at each end.
+4. A shot always gets all of its spare frames, at both ends. Converting it to another rate loses
+   none of it, and adds less than a frame at each end.
 5. A timecode, a frame number or a film length that's printed reads back as the same frame. A place
    does so given the rate, start and first frame that it was printed with.
 6. A timecode that's read without colons gives the same answer as it does with them.
@@ -25,8 +25,8 @@
 ## Other rules
 ### Rates
 - The decimal rates are 11.988, 12.5, 14.985, 23.976 (or 23.98), 29.97, 47.952 (or 47.95), 59.94 and
-  119.88, and whole ones such as 24.000. Any other has to be written as a ratio, and a term beyond 32
-  bits is refused.
+  119.88, and whole ones such as 24.000. Any other has to be written as a ratio, and a term beyond
+  32 bits is refused.
 - A rate can be bare however it's spelled, as with `30000/1001`.
 - `30df` is refused, since people use it both for 29.97 and for a true 30.
 - At a rate that isn't whole, a second of timecode has the next whole number of labels. So
@@ -38,10 +38,10 @@
 - Any of a timecode's separators may be the semicolon. It's refused with `ndf`, or at a speed that
   has no drop-frame.
 - `convert` takes each value on its own, so one never makes another drop-frame. Nor does `--to`.
-- A timecode without its colons has two digits for each field, at any rate, and a message gives it as
-  it was typed. Eight digits before a `+` are feet, unless a day follows, as in `00000100+1d`.
-- Leading zeros don't matter, in a value or a rate, unless they bring a value to exactly eight digits
-  or past that, and so change whether it's a timecode.
+- A timecode without its colons has two digits for each field, at any rate, and a message gives it
+  as it was typed. Eight digits before a `+` are feet, unless a day follows, as in `00000100+1d`.
+- Leading zeros don't matter, in a value or a rate, unless they bring a value to exactly eight
+  digits or past that, and so change whether it's a timecode.
 - A length's timecode is the label of the frame that far from 00:00:00:00. So one drop-frame minute
   of 1,800 frames is 00:01:00;02, and a negative length wraps to the day before.
 - The seconds column is the only rounded number.
@@ -49,8 +49,8 @@
   from the start or from 00:00:00:00, since it couldn't be read back.
 
 ### Starts
-- A sum's start is read at its first value's rate and numbering, and each shot's at that shot's. It's
-  carried over to `--to` from there. `--to-start` is read at the `--to` rate.
+- A sum's start is read at its first value's rate and numbering, and each shot's at that shot's.
+  It's carried over to `--to` from there. `--to-start` is read at the `--to` rate.
 - A start never makes anything drop-frame, and is never refused for having only colons. Its
   semicolon is ignored at `--to` when it's carried over.
 - Whether drop-frame skips a start that's carried over goes by its new frames, though the message

@@ -68,12 +68,13 @@ starts a comment, **so a shot's name can't begin with #.** Such a line is passed
 | `--inclusive` | Reads and prints a shot's last frame, and not the first frame after it |
 
 The command exits with 1 for a bad value or shot, 2 for a bad command line or a file that can't be
-read, and 3 if its results couldn't be written. A closed pipe, as with `| head`, ends it quietly with
+read, and 3 if its results couldn't be written. A closed pipe, as with `| head`, ends it quietly
+with
 141. NOTES.md has the finer rules that this page leaves out.
 
 ## Counting from the start of a reel
-A reel's *start* is its first frame. It has the timecode 00:00:00:00 and the number 0, unless you give
-it another timecode with `--start`, or another number, up to 10^18, with `--first-frame`.
+A reel's *start* is its first frame. It has the timecode 00:00:00:00 and the number 0, unless you
+give it another timecode with `--start`, or another number, from 0 to 10^18, with `--first-frame`.
 
     $ timecode convert 01:00:04:05 --rate 23.976 --start 01:00:00:00 --first-frame 1001 --to 25
              rate    timecode     frame  35mm  seconds
@@ -82,13 +83,13 @@ it another timecode with `--start`, or another number, up to 10^18, with `--firs
     and      25      01:00:04:06   1107  6+10    4.240
     At 25 it lands 301/960 of the way from frame 1106 to 1107.
 
-A *place* is a value given to `convert`, a sum's first value, its total, or a shot's in, out or handle
-point. Its frame number, feet and seconds count from the start, and run on backward before it. Its
-timecode doesn't depend on the start. A *length* is a shot's length, the handles, or any value in a
-sum after the first. It always counts from zero.
+A *place* is a value given to `convert`, a sum's first value, its total, or a shot's in, out or
+handle point. Its frame number, feet and seconds count from the start, and run on backward before
+it. Its timecode doesn't depend on the start. A *length* is a shot's length, the handles, or any
+value in a sum after the first. It always counts from zero.
 
-**So `subtract` takes lengths from a place. To measure between two timecodes, leave off the options in
-this section.** With them, the second timecode is still a length, and the total is still a place.
+**So `subtract` takes lengths from a place. To measure between two timecodes, leave off the options
+in this section.** With them, the second timecode is still a length, and the total is still a place.
 
 A start is a timecode with no `@`, and may have a day, as in `23:59:50:00-1d`. It's read at the rate
 and numbering of each place, so `01:00:00:00` serves for drop-frame too. If that rate can't use it,
@@ -96,9 +97,9 @@ the value or the shot is refused.
 
 A change of rate keeps the exact time since the start. `--to-start` and `--to-first-frame` give the
 start's timecode and number at the `--to` rate, which may be the same rate if you only want to
-renumber a reel. Without them, the start keeps its number, and its frames carry over as the same part
-of a second, going by the labels in a second at each rate. So frame 12 at 24 is 24 at 48, and 15 at
-29.97. At 25 it would be 12.5, so that start is refused, and you have to give `--to-start`.
+renumber a reel. Without them, the start keeps its number, and its frames carry over as the same
+part of a second, going by the labels in a second at each rate. So frame 12 at 24 is 24 at 48, and
+15 at 29.97. At 25 it would be 12.5, so that start is refused, and you have to give `--to-start`.
 
 ## Timecodes without colons
 **At up to 120 frames a second, exactly eight digits are always a timecode.** So at those rates, a
@@ -110,8 +111,8 @@ At faster rates, eight digits are only a timecode if they begin with 0 or have a
 `10000000+0d`. In a start, eight digits are a timecode at any rate.
 
 ## Drop-frame or non-drop
-Frames at 29.97, 59.94 and 119.88 can be numbered either way. Such a rate is *bare* if it has no `df`
-or `ndf` after it. A value at a bare rate is non-drop unless it has a semicolon.
+Frames at 29.97, 59.94 and 119.88 can be numbered either way. Such a rate is *bare* if it has no
+`df` or `ndf` after it. A value at a bare rate is non-drop unless it has a semicolon.
 
 That changes in a sum or a list that has a drop-frame value, at any speed. There, frame numbers and
 film lengths at a bare rate are drop-frame too. A timecode at a bare rate with no semicolon is
@@ -126,48 +127,49 @@ These hold of the steps that the commands are made of, for every rate and for ev
 10^18 that can be counted.
 
 - **Labels.** Every frame has exactly one day and label, every label names exactly one frame, and
-  later labels name later frames. The labels that drop-frame skips are never produced or accepted, and
-  no others are skipped. Drop-frame stays within 0.15 seconds of the clock all through the first day.
+  later labels name later frames. The labels that drop-frame skips are never produced or accepted,
+  and no others are skipped. Drop-frame stays within 0.15 seconds of the clock all through the first
+  day.
 - **Notations.** A foot is 16 or 40 frames. A value is a timecode just when it has a colon or a
-  semicolon, or is eight digits as described above, and those digits mean what they would with colons.
-  A printed timecode, frame number or film length reads back as the same frame, given the same rate,
-  film, start and first frame.
+  semicolon, or is eight digits as described above, and those digits mean what they would with
+  colons. A printed timecode, frame number or film length reads back as the same frame, given the
+  same rate, film, start and first frame.
 - **Rates.** A rate is kept in lowest terms. A value runs at the speed after its `@`, or else at the
   default one. It's drop-frame just as described above, and `df` and `ndf` are never taken the other
-  way. Among drop-frame values, only `ndf` leaves a value, a shot or a list's bare `--to` non-drop at
-  the three speeds that have both numberings.
+  way. Among drop-frame values, only `ndf` leaves a value, a shot or a list's bare `--to` non-drop
+  at the three speeds that have both numberings.
 - **Starts.** A start is the frame that its label names, and every place is measured from it. It's
   refused just when the rate has no such frame, or its semicolon meets non-drop. One that's carried
   over is as far through the same second, and is only refused if `--to` has no such frame. Moving a
   shot with its start doesn't change the frame numbers or feet of its in and out points.
-- **Sums and changes of rate.** A total is exact at any mix of rates, and so is the point where a time
-  lands among a rate's frames. A place lands as long after the `--to` start as it was after the start.
-  Seconds are rounded to the nearest millisecond.
+- **Sums and changes of rate.** A total is exact at any mix of rates, and so is the point where a
+  time lands among a rate's frames. A place lands as long after the `--to` start as it was after the
+  start. Seconds are rounded to the nearest millisecond.
 - **Lists.** Only a blank line or a comment is passed over, and a line is read the same way in any
-  order of the lines. Three words are accepted if their points are good values at one rate that can use
-  the start, and hold a frame or more. Each shot that's read is added to the output, and no shots are
-  printed if a line is bad.
+  order of the lines. Three words that aren't a comment are accepted if their points are good values
+  at one rate that can use the start, and hold a frame or more. Each shot that's read is added to
+  the output, and no shots are printed if a line is bad.
 - **Shots.** A shot's range is the points on its line, and its handles are as long as was asked. At
-  another rate, its range covers all of the shot, its range with handles covers those too, and neither
-  would with a frame less at either end. Working those out never fails within 10^11 frames of the
-  start, if the new rate is at most a million times as fast.
+  another rate, its range covers all of the shot, its range with handles covers those too, and
+  neither would with a frame less at either end. Working those out never fails within 10^11 frames
+  of the start, if the new rate is at most a million times as fast.
 
-No sum, division or index in the program's own code can overflow or fail, apart from its count of bad
-lines and two things that are checked on every call. One is that an exact time is never divided by
-zero. The other is that reducing a fraction leaves no remainder, since the library's greatest common
-divisor isn't proved. The program would stop before it printed a wrong answer from either.
+No sum, division or index in the program's own code can overflow or fail, apart from its count of
+bad lines and two things that are checked on every call. One is that an exact time is never divided
+by zero. The other is that reducing a fraction leaves no remainder, since the library's greatest
+common divisor isn't proved. The program would stop before it printed a wrong answer from either.
 
 ## What's only tested
-- That each command puts the proved steps together rightly is only tested. That includes handing each
-  step the right option and start, counting lengths from zero, and choosing the exit code.
+- That each command puts the proved steps together rightly is only tested. That includes handing
+  each step the right option and start, counting lengths from zero, and choosing the exit code.
 - So is what the text means: the order of a timecode's or a film length's fields, the sign of a day,
   the label in a start, the names of rates and their ratios, and which rates have drop-frame.
-- So is cutting a list into lines and words, going through them all, and finding the drop-frame values
-  of a list or a sum. That a bare rate stays non-drop where there are none, and that a bare `--to`
-  follows a value or a total, are only tested too.
+- So is cutting a list into lines and words, going through them all, and finding the drop-frame
+  values of a list or a sum. That a bare rate stays non-drop where there are none, and that a bare
+  `--to` follows a value or a total, are only tested too.
 - So are the messages and the tables: which number goes where, which rows and notes appear, and that
   fractions are in lowest terms.
 
 The tests in src/end_to_end/ run whole commands, and compare every word that's printed for drawn
-values with a plain model, src/model.tests. test/run.sh runs the built program on long inputs. To run
-all the checks, use `stet prove --thorough` and then `stet test --thorough --scripts`.
+values with a plain model, src/model.tests. test/run.sh runs the built program on long inputs. To
+run all the checks, use `stet prove --thorough` and then `stet test --thorough --scripts`.
